@@ -1,0 +1,25 @@
+// Tests of the whole server, which find each route by themselves.
+import server/access_test { Customer }
+import server/request_search
+import server/scenarios
+import ./workshop { log_in, sign_up, with_server }
+
+fn set_up_customer(name: Str) -> Customer {
+  (member, spare, sam) = (sign_up(name), log_in(name), log_in("sam"))
+  _ = sam.put("/materials/felt", `{"max_power":20}`)
+  Customer {
+    people: [member],
+    staff: [sam],
+    staff_only: ["/materials/:name"],
+    leavers: [(spare, spare.new_request("POST", "/logout", ""))],
+  }
+}
+
+test "each route keeps members apart" with scenarios {
+  set_time_limit(5m)
+  access_test.run(with_server, set_up_customer, [:shared("GET /materials")])
+}
+
+test "no sequence of requests breaks a rule" (seed: request_search.Seed) with scenarios {
+  request_search.run(with_server, seed, set_up_customer)
+}

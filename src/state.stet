@@ -1,0 +1,29 @@
+// The stored data, and the rules that every change to it has to pass.
+import server/saved_state { Tx }
+import server/store
+import ./access
+import ./materials { Power }
+
+pub data Material { max_power: Power }
+
+pub type State {
+  pub materials: store.Table<Text, Material> = store.Table(),  // by name
+}
+
+pub State is store.Tables
+
+pub const database = saved_state.Database<State>.new()
+
+pub State is saved_state.Stored {
+  keeps_members = true
+
+  // This runs after every change, whichever route made it. If a rule is broken, nothing is saved.
+  fn rules(before: State, after: State, edit tx: Tx) {
+    // A new table won't compile until it's listed here.
+    State { materials } = after
+
+    by_steward = access.is_by_steward(tx)
+    limits_kept = materials.all_changes(before.materials, (_, _, _) => by_steward)
+    tx.guard_rule("only a steward changes a material", limits_kept)
+  }
+}

@@ -1,0 +1,24 @@
+// These tests break each rule in `State.rules` on purpose. The routes never do, so nothing else
+// would notice if a rule were weakened or removed.
+
+// Returns whether the rules let `user_id` make this edit. Sam is the only steward.
+fn is_allowed(before: State, user_id: Str, make_edit: fn(edit State)) -> Bool {
+  role = if user_id == "sam" { access.steward_role } else { 0 }
+  var after = copy before, tx = saved_state.fake_tx(user_id, Moment.epoch(), role)
+  make_edit(edit after)
+  saved_state.run_rules(before, after, edit tx)
+  tx.broken_rule is none
+}
+
+fn workshop() -> State {
+  var state = State {}
+  state.materials.put("plywood", Material { max_power: 80 })
+  state
+}
+
+test "only a steward changes a material" {
+  raised = Material { max_power: 100 }
+  expect is_allowed(workshop(), "sam", state => state.materials.put("plywood", raised))
+  expect not is_allowed(workshop(), "ann", state => state.materials.put("plywood", raised))
+  expect not is_allowed(workshop(), "ann", state => state.materials.remove("plywood"))
+}
