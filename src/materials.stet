@@ -3,10 +3,8 @@ import error
 import json { Json }
 import server/http { Request, Response, SignedIn, Staff }
 import server/verbs { Verbs }
+import ./drawing { Power }
 import ./state { database, Material }
-
-// A percentage of the tube's full power.
-pub type Power = Int where 1 <= it <= 100
 
 // Only one spelling is allowed, so that "Plywood" can't have a different limit from "plywood".
 pub type MaterialName = Text

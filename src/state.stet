@@ -2,7 +2,7 @@
 import server/saved_state { Tx }
 import server/store
 import ./access
-import ./materials { Power }
+import ./drawing { Power }
 
 pub data Material { max_power: Power }
 

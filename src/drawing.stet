@@ -1,0 +1,74 @@
+// What a member submits: layers of lines and arcs. Lengths are in millimeters, and angles are in
+// degrees, counterclockwise from the x axis.
+import json { Json }
+
+// A percentage of the tube's full power.
+pub type Power = Int where 1 <= it <= 100
+
+// These ranges are far wider than any cutter needs. They keep the arithmetic finite.
+pub type Coordinate = F64 where -10_000.0 <= it <= 10_000.0
+pub type Radius = F64 where 0.0 < it <= 10_000.0
+pub type Degrees = F64 where -360.0 <= it <= 360.0
+pub type Speed = F64 where 0.1 <= it <= 10_000.0  // in mm/s
+pub type Passes = Int where 1 <= it <= 100
+
+pub type Point = (Coordinate, Coordinate)
+pub data Line { from: Point, to: Point }
+
+// A positive sweep is counterclockwise, and one of 360 is a circle.
+pub data Arc { center: Point, radius: Radius, start_angle: Degrees, sweep: Degrees }
+
+pub type Segment = line(Line) | arc(Arc)
+pub Segment is Json { tag = :member("type") }
+
+// The machine cuts all of the segments in order, and then does that again for each further pass.
+pub data Layer { speed: Speed, power: Power, passes: Passes, segments: List<Segment> }
+pub Layer is Json
+
+pub data Vector { x: F64, y: F64 }
+
+pub fn Vector.distance_to(self, other: Vector) -> F64 { (other.x - @x).hypot(other.y - @y) }
+
+pub fn Vector.dot(self, other: Vector) -> F64 { @x * other.x + @y * other.y }
+
+// One end of a segment. The heading is the unit vector along which the head moves there.
+pub data End { place: Vector, heading: Vector }
+
+pub fn Segment.length(self) -> F64 {
+  match self {
+    :line(line) => vector(line.from).distance_to(vector(line.to))
+    :arc(arc) => arc.radius * arc.sweep.abs().to_radians()
+  }
+}
+
+// The segment must have some length, or it has no heading.
+pub fn Segment.start(self) -> End {
+  match self {
+    :line(line) => End { place: vector(line.from), heading: line.heading() }
+    :arc(arc) => arc.end_at(arc.start_angle)
+  }
+}
+
+pub fn Segment.end(self) -> End {
+  match self {
+    :line(line) => End { place: vector(line.to), heading: line.heading() }
+    :arc(arc) => arc.end_at(arc.start_angle + arc.sweep)
+  }
+}
+
+fn vector(point: Point) -> Vector { Vector { x: point.0, y: point.1 } }
+
+fn Line.heading(self) -> Vector {
+  (from, to) = (vector(@from), vector(@to))
+  length = from.distance_to(to)
+  Vector { x: (to.x - from.x) / length, y: (to.y - from.y) / length }
+}
+
+fn Arc.end_at(self, degrees: F64) -> End {
+  (sine, cosine) = (degrees.to_radians().sin(), degrees.to_radians().cos())
+  turn = if @sweep > 0.0 { 1.0 } else { -1.0 }
+  End {
+    place: Vector { x: @center.0 + @radius * cosine, y: @center.1 + @radius * sine },
+    heading: Vector { x: -sine * turn, y: cosine * turn },
+  }
+}
