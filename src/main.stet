@@ -11,11 +11,13 @@ import server/members
 import server/saved_state
 import ./access
 import ./accounts
+import ./machine_settings
 import ./materials
 import ./state { database }
 
 fn add_routes(edit router: http.Router<Text>) {
   accounts.add_routes(edit router)
+  machine_settings.add_routes(edit router)
   materials.add_routes(edit router)
   router.health("/healthz", () => true)
 }

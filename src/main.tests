@@ -10,14 +10,17 @@ fn set_up_customer(name: Str) -> Customer {
   Customer {
     people: [member],
     staff: [sam],
-    staff_only: ["/materials/:name"],
+    staff_only: ["/materials/:name", "PATCH /settings"],
     leavers: [(spare, spare.new_request("POST", "/logout", ""))],
   }
 }
 
 test "each route keeps members apart" with scenarios {
   set_time_limit(5m)
-  access_test.run(with_server, set_up_customer, [:shared("GET /materials")])
+  access_test.run(with_server, set_up_customer, [
+    :shared("GET /materials"),
+    :shared("GET /settings"),
+  ])
 }
 
 test "no sequence of requests breaks a rule" (seed: request_search.Seed) with scenarios {

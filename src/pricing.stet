@@ -1,4 +1,5 @@
 // Turns a drawing into a meter, by timing its path and adding the tube's wear.
+import json { Json }
 import ./drawing { Layer, Power, Speed, Vector }
 import ./meter { Meter, Microns, Step, StepCost }
 import ./motion { Acceleration, Deviation, Motion }
@@ -16,6 +17,8 @@ pub data Settings {
   wear_above_power: WearThreshold = 60,
   wear_percent_at_full_power: WearPercent = 100,
 }
+
+pub Settings is Json
 
 // A segment that's too short to have a direction.
 pub data NoLength { layer: Int, segment: Int }

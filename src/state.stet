@@ -3,10 +3,12 @@ import server/saved_state { Tx }
 import server/store
 import ./access
 import ./drawing { Power }
+import ./pricing { Settings }
 
 pub data Material { max_power: Power }
 
 pub type State {
+  pub settings: Settings = Settings {},
   pub materials: store.Table<Text, Material> = store.Table(),  // by name
 }
 
@@ -20,9 +22,12 @@ pub State is saved_state.Stored {
   // This runs after every change, whichever route made it. If a rule is broken, nothing is saved.
   fn rules(before: State, after: State, edit tx: Tx) {
     // A new table won't compile until it's listed here.
-    State { materials } = after
+    State { settings, materials } = after
 
     by_steward = access.is_by_steward(tx)
+    settings_kept = by_steward or settings == before.settings
+    tx.guard_rule("only a steward changes the settings", settings_kept)
+
     limits_kept = materials.all_changes(before.materials, (_, _, _) => by_steward)
     tx.guard_rule("only a steward changes a material", limits_kept)
   }

@@ -22,3 +22,8 @@ test "only a steward changes a material" {
   expect not is_allowed(workshop(), "ann", state => state.materials.put("plywood", raised))
   expect not is_allowed(workshop(), "ann", state => state.materials.remove("plywood"))
 }
+
+test "only a steward changes the settings" {
+  expect is_allowed(workshop(), "sam", state => state.settings.wear_above_power = 99)
+  expect not is_allowed(workshop(), "ann", state => state.settings.wear_above_power = 99)
+}
