@@ -1,7 +1,8 @@
 // Who may do what. Handlers don't test a caller's role themselves.
 
-import server/saved_state { Tx }
-
 pub const steward_role = 1
 
-pub fn is_by_steward(tx: Tx) -> Bool { tx.role >= steward_role }
+// The steward who is named in the server's settings, and who can dismiss the others.
+pub const head_steward_role = 2
+
+pub fn is_steward(role: Int) -> Bool { role >= steward_role }

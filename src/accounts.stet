@@ -1,11 +1,14 @@
-// Signing up, and logging in and out.
-import server/http { Anyone, NoLimit, Request, Response, SignedIn }
+// Signing up, logging in and out, and appointing stewards.
+import json { Json }
+import server/http { Anyone, NoLimit, Request, Response, SignedIn, Staff }
 import server/members
 import server/verbs { Verbs }
+import ./access
 import ./state { database }
 
 pub fn add_routes(edit router: http.Router<Text>) {
   router.write("POST /logout", log_out)
+  router.write("PUT /members/:id/role", set_role)
 
   // These hash a password, so they get a longer time limit.
   router.with(members.slow, group => {
@@ -25,4 +28,15 @@ fn log_in(_: Anyone<NoLimit>, request: Request) -> Response {
 
 fn log_out(caller: SignedIn<Text>, request: Request) -> Response {
   members.log_out(request, caller, database)
+}
+
+data NewRole is Json { is_steward: Bool }
+
+// A steward can change only those of a lower role, so only the head steward can dismiss one.
+fn set_role(steward: Staff<Text>, request: Request, id: Str, new: NewRole) -> Response {
+  database.write(request, steward, (_, tx) => {
+    role = if new.is_steward { access.steward_role } else { 0 }
+    members.set_role(edit tx, id, role, members.as_staff(steward), database)
+    http.json_of(200, new)
+  })
 }

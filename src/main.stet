@@ -11,12 +11,14 @@ import server/members
 import server/saved_state
 import ./access
 import ./accounts
+import ./allowances
 import ./machine_settings
 import ./materials
 import ./state { database }
 
 fn add_routes(edit router: http.Router<Text>) {
   accounts.add_routes(edit router)
+  allowances.add_routes(edit router)
   machine_settings.add_routes(edit router)
   materials.add_routes(edit router)
   router.health("/healthz", () => true)
@@ -39,7 +41,12 @@ pub fn main() {
   // Check the settings first, since opening the data may upgrade it, and that can't be undone.
   http_config.validate(host)
   with saved_state.Store = database.open() {
-    members.add_admin_from_env("STEWARD_NAME", "STEWARD_PASSWORD", database, access.steward_role)
+    members.add_admin_from_env(
+      "STEWARD_NAME",
+      "STEWARD_PASSWORD",
+      database,
+      access.head_steward_role,
+    )
     cores.each(config.core_count(port), _ => {
       http.serve(
         host,

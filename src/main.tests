@@ -2,15 +2,15 @@
 import server/access_test { Customer }
 import server/request_search
 import server/scenarios
-import ./workshop { log_in, sign_up, with_server }
+import ./workshop { enroll, log_in, with_server }
 
 fn set_up_customer(name: Str) -> Customer {
-  (member, spare, sam) = (sign_up(name), log_in(name), log_in("sam"))
+  (member, spare, sam) = (enroll(name, 1), log_in(name), log_in("sam"))
   _ = sam.put("/materials/felt", `{"max_power":20}`)
   Customer {
     people: [member],
     staff: [sam],
-    staff_only: ["/materials/:name", "PATCH /settings"],
+    staff_only: ["/materials/:name", "PATCH /settings", "/members/*"],
     leavers: [(spare, spare.new_request("POST", "/logout", ""))],
   }
 }

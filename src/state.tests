@@ -27,3 +27,9 @@ test "only a steward changes the settings" {
   expect is_allowed(workshop(), "sam", state => state.settings.wear_above_power = 99)
   expect not is_allowed(workshop(), "ann", state => state.settings.wear_above_power = 99)
 }
+
+test "only a steward changes an allowance" {
+  more = Allowance { monthly_minutes: 600 }
+  expect is_allowed(workshop(), "sam", state => state.allowances.put("ann", more))
+  expect not is_allowed(workshop(), "ann", state => state.allowances.put("ann", more))
+}

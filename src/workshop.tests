@@ -1,4 +1,5 @@
 // Helpers for the scenes, which run the real server on a simulated network, disk and clock.
+import json
 import server/scenarios { TestClient, anonymous, as_user }
 import ./main
 
@@ -17,4 +18,25 @@ pub fn sign_up(name: Str) -> TestClient {
 pub fn log_in(name: Str) -> TestClient {
   as_user(name)
     .with_login(anonymous().post("/login", "name={name}&password={name}+password", :form))
+}
+
+pub fn id_of(name: Str) -> Text {
+  listed = log_in("sam").get("/members")
+  for i in 0..listed.int_at("members.size") {
+    if listed.text_at("members.{i}.name") == name { return listed.text_at("members.{i}.id") }
+  }
+
+  panic("there's no such member")
+}
+
+pub fn set_allowance(name: Str, minutes: Int) {
+  body = json.object().put("monthly_minutes", minutes).finish()
+  expect log_in("sam").put("/members/{id_of(name)}/allowance", body).status() == 200
+}
+
+// Signs someone up, and gives them an allowance.
+pub fn enroll(name: Str, minutes: Int) -> TestClient {
+  member = sign_up(name)
+  set_allowance(name, minutes)
+  member
 }

@@ -1,0 +1,56 @@
+// Each member's monthly allowance. An account has none until a steward enrolls it.
+import error
+import json { Json }
+import server/http { Request, Response, SignedIn, Staff }
+import server/verbs { Verbs }
+import ./access
+import ./paging { Wanted }
+import ./state { Allowance, database, Minutes }
+
+pub fn add_routes(edit router: http.Router<Text>) {
+  router.read("GET /allowance", show)
+  router.read("GET /members", list_members)
+  router.write("PUT /members/:id/allowance", set_allowance)
+}
+
+data Balance is Json { allowance_ms: Int }
+
+fn show(caller: SignedIn<Text>, request: Request) -> Balance {
+  database.read(request, state => {
+    allowance = state.allowances.get(caller.id) else fail not_enrolled()
+    Balance { allowance_ms: allowance.monthly_minutes * 60_000 }
+  })
+}
+
+fn not_enrolled() -> error.Error {
+  error.new(403, "Ask a steward for an allowance first.", code: "not_enrolled")
+}
+
+data MemberView { id: Text, name: Text, is_steward: Bool, monthly_minutes: Minutes? }
+data MemberPage { members: List<MemberView>, next: Text? }
+MemberView is Json { writes_null = true }
+MemberPage is Json { writes_null = true }
+
+fn list_members(_: Staff<Text>, request: Request, wanted: Wanted) -> MemberPage {
+  page = database.members().list(wanted.from, wanted.limit)
+  database.read(request, state => {
+    members = page.items.map(member => MemberView {
+      id: member.id,
+      name: member.name,
+      is_steward: access.is_steward(member.role),
+      monthly_minutes: state.allowances.get(member.id)?.monthly_minutes,
+    })
+
+    MemberPage { members, next: page.next }
+  })
+}
+
+data NewAllowance is Json { monthly_minutes: Minutes }
+
+fn set_allowance(steward: Staff<Text>, request: Request, id: Str, new: NewAllowance) -> Response {
+  database.write(request, steward, (state, tx) => {
+    _ = error.found(tx.members.get(id))
+    state.allowances.put(id, Allowance { monthly_minutes: new.monthly_minutes })
+    http.json_of(200, new)
+  })
+}

@@ -1,0 +1,34 @@
+import server/scenarios
+import ./workshop { id_of, log_in, sign_up, with_server }
+
+test "an account has no allowance until a steward gives it one" with scenarios {
+  with_server(() => {
+    ann = sign_up("ann")
+    expect ann.get("/allowance").text_at("error") == "not_enrolled"
+    expect ann.put("/members/{id_of("ann")}/allowance", `{"monthly_minutes":9}`).status() == 403
+    expect ann.get("/members").status() == 403
+
+    workshop.set_allowance("ann", 90)
+    expect ann.get("/allowance").int_at("allowance_ms") == 5_400_000
+  })
+}
+
+test "an allowance needs a real member and a real number" with scenarios {
+  with_server(() => {
+    sam = log_in("sam")
+    expect sam.put("/members/nobody/allowance", `{"monthly_minutes":9}`).status() == 404
+    expect sam.put("/members/{id_of("sam")}/allowance", `{"monthly_minutes":-1}`).status() == 400
+  })
+}
+
+test "a steward pages through the members" with scenarios {
+  with_server(() => {
+    (sam, _) = (log_in("sam"), sign_up("ann"))
+    first = sam.get("/members?limit=1")
+    expect first.text_at("members.0.name") == "sam" and first.int_at("members.size") == 1
+
+    second = sam.get("/members?limit=1&from={first.text_at("next")}")
+    expect second.text_at("members.0.name") == "ann" and second.json_at("next") == "null"
+    expect second.json_at("members.0.monthly_minutes") == "null"
+  })
+}

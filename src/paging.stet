@@ -1,0 +1,6 @@
+// The query that asks for one page of a list. `from` is the previous page's `next`.
+import server/http
+
+pub type PageSize = Int where 1 <= it <= 200
+pub data Wanted { from: Text = "", limit: PageSize = 50 }
+pub Wanted is http.Query
