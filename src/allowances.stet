@@ -5,7 +5,7 @@ import server/http { Request, Response, SignedIn, Staff }
 import server/verbs { Verbs }
 import ./access
 import ./paging { Wanted }
-import ./state { Allowance, database, Minutes }
+import ./state { Allowance, database, Minutes, State }
 
 pub fn add_routes(edit router: http.Router<Text>) {
   router.read("GET /allowance", show)
@@ -13,13 +13,15 @@ pub fn add_routes(edit router: http.Router<Text>) {
   router.write("PUT /members/:id/allowance", set_allowance)
 }
 
-data Balance is Json { allowance_ms: Int }
+pub data Balance is Json { allowance_ms: Int }
+
+pub fn balance(state: State, member: Str) -> Balance {
+  allowance = state.allowances.get(member) else fail not_enrolled()
+  Balance { allowance_ms: allowance.monthly_minutes * 60_000 }
+}
 
 fn show(caller: SignedIn<Text>, request: Request) -> Balance {
-  database.read(request, state => {
-    allowance = state.allowances.get(caller.id) else fail not_enrolled()
-    Balance { allowance_ms: allowance.monthly_minutes * 60_000 }
-  })
+  database.read(request, state => balance(state, caller.id))
 }
 
 fn not_enrolled() -> error.Error {

@@ -8,17 +8,24 @@ import server/auth
 import server/config
 import server/http
 import server/members
+import server/private_rows
 import server/saved_state
 import ./access
 import ./accounts
 import ./allowances
+import ./jobs
 import ./machine_settings
 import ./materials
 import ./state { database }
 
+// A saved job is read only through `access.read`, which has a claim about who may see it, and by
+// the rules, which show nothing.
+claim never uses private_rows.read_as except [access.read, state.State.rules]
+
 fn add_routes(edit router: http.Router<Text>) {
   accounts.add_routes(edit router)
   allowances.add_routes(edit router)
+  jobs.add_routes(edit router)
   machine_settings.add_routes(edit router)
   materials.add_routes(edit router)
   router.health("/healthz", () => true)

@@ -1,12 +1,14 @@
 // Tests of the whole server, which find each route by themselves.
 import server/access_test { Customer }
 import server/request_search
-import server/scenarios
-import ./workshop { enroll, log_in, with_server }
+import server/scenarios { anonymous }
+import server/two_worlds
+import ./workshop { enroll, log_in, strip, with_server }
 
 fn set_up_customer(name: Str) -> Customer {
   (member, spare, sam) = (enroll(name, 1), log_in(name), log_in("sam"))
   _ = sam.put("/materials/felt", `{"max_power":20}`)
+  _ = member.post("/jobs", strip(50).replace("strip", name))
   Customer {
     people: [member],
     staff: [sam],
@@ -25,4 +27,16 @@ test "each route keeps members apart" with scenarios {
 
 test "no sequence of requests breaks a rule" (seed: request_search.Seed) with scenarios {
   request_search.run(with_server, seed, set_up_customer)
+}
+
+// Ann submits her job in only one of two worlds, and the others must be sent the same in both.
+test "no other member can tell that Ann has a job" with scenarios {
+  two_worlds.run(with_server, worlds => {
+    (ann, bo) = (set_up_customer("ann").people[0], set_up_customer("bo").people[0])
+    _ = worlds.secretly(
+      owner: ann,
+      outsiders: [bo, anonymous()],
+      () => ann.post("/jobs", strip(60)),
+    )
+  })
 }

@@ -4,7 +4,8 @@ import json { Json }
 import server/http { Request, Response, SignedIn, Staff }
 import server/verbs { Verbs }
 import ./drawing { Power }
-import ./state { database, Material }
+import ./job { Job }
+import ./state { database, Material, State }
 
 // Only one spelling is allowed, so that "Plywood" can't have a different limit from "plywood".
 pub type MaterialName = Text
@@ -15,6 +16,23 @@ pub fn add_routes(edit router: http.Router<Text>) {
   router.read("GET /materials", list)
   router.write("PUT /materials/:name", set_limit)
   router.write("DELETE /materials/:name", withdraw)
+}
+
+// Fails unless the job may be cut under today's limits.
+pub fn check_power(state: State, job: Job) {
+  claim succeeds
+    == (state.materials.row(job.material) is some(material) and job.power <= material.max_power)
+
+  material = state.materials.get(job.material)
+    else fail error.new(422, "No steward has allowed that material.", code: "unknown_material")
+
+  if job.power > material.max_power {
+    fail error.new(
+      422,
+      "The job uses {job.power}% power, and its material's limit is {material.max_power}%.",
+      code: "power_over_limit",
+    )
+  }
 }
 
 data MaterialView is Json { name: Text, max_power: Power }

@@ -40,3 +40,11 @@ pub fn enroll(name: Str, minutes: Int) -> TestClient {
   set_allowance(name, minutes)
   member
 }
+
+// A job that cuts a 100 mm line twice, at 10 mm/s. Each pass takes 10,005 ms, and going back for
+// the second takes 483 ms. At 80% power, wear adds half of each pass, which rounds to 5,003 ms.
+pub fn strip(power: Int) -> Text {
+  line = `{"type":"line","from":[0,0],"to":[100,0]}`
+  layer = `{"speed":10,"power":` + "{power}" + `,"passes":2,"segments":[` + line + "]}"
+  `{"name":"strip","material":"plywood","layers":[` + layer + "]}"
+}

@@ -1,0 +1,92 @@
+// The routes by which members get quotes and look after their jobs.
+import error
+import json { Json }
+import server/http { Created, Reply, Request, Response, SignedIn }
+import server/private_rows { Private }
+import server/verbs { Verbs }
+import ./access { Entry }
+import ./allowances
+import ./drawing { Layer }
+import ./job { Job, Plan }
+import ./job_view { JobPage, JobView, view_of }
+import ./materials { MaterialName }
+import ./paging { Wanted }
+import ./pricing { NoLength, Settings }
+import ./state { database }
+
+pub fn add_routes(edit router: http.Router<Text>) {
+  router.read("GET /jobs", list)
+  router.read("GET /jobs/:id", show)
+
+  // These handle a whole drawing.
+  router.with(http.Options { max_body: 8 << 20, cpu: 2s }, group => {
+    group.write("POST /jobs", submit)
+    group.read("GET /jobs/:id/layers", show_layers)
+  })
+}
+
+type JobName = Text where 1 <= it.char_count() <= 100
+
+type Layers = List<Layer>
+  where 1 <= it.size <= 100 and it.all(layer => not layer.segments.is_empty()),
+    "must have 1 to 100 layers, each with a segment"
+
+data NewJob is Json { name: JobName, material: MaterialName, layers: Layers }
+
+const max_segments = 50_000
+
+fn submit(caller: SignedIn<Text>, request: Request, new: NewJob) -> Response {
+  if new.layers.sum(layer => layer.segments.size) > max_segments {
+    fail error.new(413, "A job may have {max_segments} segments.", code: "too_many_segments")
+  }
+
+  settings = database.state().settings
+  plan = request.compute(() => plan_for(settings, new.layers))
+  database.write(request, caller, (state, tx) => {
+    _ = allowances.balance(state, tx.user_id)  // This fails unless the member is enrolled.
+    job = Job(new.name, new.material, plan, tx.now)
+    materials.check_power(state, job)
+
+    id = tx.new_id()
+    state.jobs.insert(id, Private(tx.user_id, job))
+    state.plans.insert(id, Private(tx.user_id, plan))
+    Created(view_of(Entry { id, member: tx.user_id, job })).respond()
+  })
+}
+
+fn plan_for(settings: Settings, layers: [Layer]) -> Plan {
+  meter = pricing.meter_for(settings, layers) catch NoLength(dot) {
+    fail error.new(
+      400,
+      "Segment {dot.segment} of layer {dot.layer} has no length.",
+      code: "no_length",
+    )
+  }
+
+  Plan { layers: copy layers, meter }
+}
+
+// The caller's own jobs, newest first.
+fn list(caller: SignedIn<Text>, request: Request, wanted: Wanted) -> JobPage {
+  database.read(request, state => {
+    viewer = access.viewer_for(caller)
+    rows = state.jobs.all_with_key(it => it.member, caller.id).reversed()
+    page = rows.page(wanted.from, wanted.limit, (id, stored) => {
+      view_of(try access.read_entry(viewer, id, stored))
+    })
+
+    JobPage { jobs: page.items, next: page.next }
+  })
+}
+
+fn show(caller: SignedIn<Text>, request: Request, id: Str) -> JobView {
+  database.read(request, state => view_of(access.entry(state, access.viewer_for(caller), id)))
+}
+
+data Drawing is Json { layers: List<Layer> }
+
+fn show_layers(caller: SignedIn<Text>, request: Request, id: Str) -> Drawing {
+  database.read(request, state => {
+    Drawing { layers: access.plan(state, access.viewer_for(caller), id).layers }
+  })
+}
