@@ -4,6 +4,7 @@
 import error
 import server/http
 import server/private_rows { Private }
+import server/saved_state { Tx }
 import ./job { Job, Plan }
 import ./state { State }
 
@@ -23,6 +24,13 @@ pub fn viewer_for(caller: http.SignedIn<Text>) -> Viewer {
   claim result.id == caller.id and (result.kind is :member or caller.role >= steward_role)
 
   Viewer { id: caller.id, kind: if is_steward(caller.role) { :steward } else { :member } }
+}
+
+// Who a change is for. Use this inside a change, so that a proof of the rules knows it too.
+pub fn writer_for(tx: Tx) -> Viewer {
+  claim result.id == tx.user_id and (result.kind is :member or tx.role >= steward_role)
+
+  Viewer { id: tx.user_id, kind: if is_steward(tx.role) { :steward } else { :member } }
 }
 
 // Returns none if the viewer may not see this row.
@@ -47,4 +55,20 @@ pub fn entry(state: State, viewer: Viewer, id: Str) -> Entry {
 pub fn plan(state: State, viewer: Viewer, id: Str) -> Plan {
   stored = error.found(state.plans.get(id))
   error.found(read(viewer, stored))
+}
+
+// To order a job is to ask for it to be cut at its member's expense.
+pub type Action = order | cancel
+
+table may(action: Action, kind: Kind, is_own_job: Bool) -> Bool {
+  :order or :cancel | _        | true => true
+  :cancel           | :steward | _    => true
+  _                 | _        | _    => false
+}
+
+// Returns a job that the viewer may act on, to be changed and then passed to `State.save`.
+pub fn entry_to(action: Action, state: State, viewer: Viewer, id: Str) -> Entry {
+  found = entry(state, viewer, id)
+  if not may(action, viewer.kind, found.member == viewer.id) { fail error.forbidden() }
+  found
 }

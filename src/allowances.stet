@@ -13,11 +13,15 @@ pub fn add_routes(edit router: http.Router<Text>) {
   router.write("PUT /members/:id/allowance", set_allowance)
 }
 
-pub data Balance is Json { allowance_ms: Int }
+pub data Balance is Json { allowance_ms: Int, held_ms: Int, available_ms: Int }
 
 pub fn balance(state: State, member: Str) -> Balance {
   allowance = state.allowances.get(member) else fail not_enrolled()
-  Balance { allowance_ms: allowance.monthly_minutes * 60_000 }
+  allowance_ms = allowance.monthly_minutes * 60_000
+  held_ms = state.jobs.sum_by(it => it.held_ms, member)
+
+  // A steward may lower an allowance below what's already taken.
+  Balance { allowance_ms, held_ms, available_ms: max(allowance_ms - held_ms, 0) }
 }
 
 fn show(caller: SignedIn<Text>, request: Request) -> Balance {

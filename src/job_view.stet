@@ -12,6 +12,7 @@ pub data JobView {
   status: Status,
   quote: Quote,
   quoted_at: Moment,
+  held_ms: Int,
 }
 
 pub JobView is Json
@@ -29,5 +30,6 @@ pub fn view_of(entry: Entry) -> JobView {
     status: job.status,
     quote: job.quote,
     quoted_at: job.quoted_at,
+    held_ms: job.held_ms(),
   }
 }

@@ -1,11 +1,12 @@
 // The routes by which members get quotes and look after their jobs.
 import error
+import format { Flat }
 import json { Json }
 import server/http { Created, Reply, Request, Response, SignedIn }
 import server/private_rows { Private }
 import server/verbs { Verbs }
 import ./access { Entry }
-import ./allowances
+import ./allowances { Balance }
 import ./drawing { Layer }
 import ./job { Job, Plan }
 import ./job_view { JobPage, JobView, view_of }
@@ -17,6 +18,8 @@ import ./state { database }
 pub fn add_routes(edit router: http.Router<Text>) {
   router.read("GET /jobs", list)
   router.read("GET /jobs/:id", show)
+  router.write("POST /jobs/:id/accept", accept)
+  router.write("POST /jobs/:id/cancel", cancel)
 
   // These handle a whole drawing.
   router.with(http.Options { max_body: 8 << 20, cpu: 2s }, group => {
@@ -33,6 +36,8 @@ type Layers = List<Layer>
 
 data NewJob is Json { name: JobName, material: MaterialName, layers: Layers }
 
+data Quoted is Json { job: Flat<JobView>, fits_allowance: Bool, allowance: Balance }
+
 const max_segments = 50_000
 
 fn submit(caller: SignedIn<Text>, request: Request, new: NewJob) -> Response {
@@ -43,14 +48,16 @@ fn submit(caller: SignedIn<Text>, request: Request, new: NewJob) -> Response {
   settings = database.state().settings
   plan = request.compute(() => plan_for(settings, new.layers))
   database.write(request, caller, (state, tx) => {
-    _ = allowances.balance(state, tx.user_id)  // This fails unless the member is enrolled.
+    allowance = allowances.balance(state, tx.user_id)
     job = Job(new.name, new.material, plan, tx.now)
     materials.check_power(state, job)
 
     id = tx.new_id()
     state.jobs.insert(id, Private(tx.user_id, job))
     state.plans.insert(id, Private(tx.user_id, plan))
-    Created(view_of(Entry { id, member: tx.user_id, job })).respond()
+    view = view_of(Entry { id, member: tx.user_id, job })
+    fits_allowance = job.fits(allowance.available_ms)
+    Created(Quoted { job: Flat(view), fits_allowance, allowance }).respond()
   })
 }
 
@@ -64,6 +71,25 @@ fn plan_for(settings: Settings, layers: [Layer]) -> Plan {
   }
 
   Plan { layers: copy layers, meter }
+}
+
+fn accept(caller: SignedIn<Text>, request: Request, id: Str) -> Response {
+  database.write(request, caller, (state, tx) => {
+    var entry = access.entry_to(:order, state, access.writer_for(tx), id)
+    materials.check_power(state, entry.job)
+    entry.job.accept(allowances.balance(state, entry.member).available_ms)
+    state.save(entry)
+    http.json_of(200, view_of(entry))
+  })
+}
+
+fn cancel(caller: SignedIn<Text>, request: Request, id: Str) -> Response {
+  database.write(request, caller, (state, tx) => {
+    var entry = access.entry_to(:cancel, state, access.writer_for(tx), id)
+    entry.job.cancel()
+    state.save(entry)
+    http.json_of(200, view_of(entry))
+  })
 }
 
 // The caller's own jobs, newest first.

@@ -1,3 +1,4 @@
+import tasks
 import server/scenarios { kill, start }
 import ./workshop { enroll, log_in, sign_up, strip, with_server }
 
@@ -57,5 +58,57 @@ test "a job is shown to its member and to stewards, and to nobody else" with sce
     path = "/jobs/{ann.post("/jobs", strip(50)).text_at("id")}{each("", "/layers")}"
     expect ann.get(path).status() == 200 and log_in("sam").get(path).status() == 200
     expect bo.get(path).status() == 404 and bo.get("/jobs").int_at("jobs.size") == 0
+  })
+}
+
+test "accepting a quote holds its time, and canceling gives it back" with scenarios {
+  with_server(() => {
+    ann = enroll("ann", 1)
+    first = ann.post("/jobs", strip(80))
+    expect first.json_at("fits_allowance") == "true"
+    path = "/jobs/{first.text_at("id")}"
+    expect ann.post("{path}/accept", "").int_at("held_ms") == 30_499
+    expect ann.post("{path}/accept", "").text_at("error") == "wrong_status"
+
+    second = ann.post("/jobs", strip(80))
+    expect second.json_at("fits_allowance") == "false"
+    expect second.int_at("allowance.available_ms") == 29_501
+    expect ann.post("/jobs/{second.text_at("id")}/accept", "").text_at("error") == "over_allowance"
+
+    expect ann.post("{path}/cancel", "").text_at("status") == "canceled"
+    expect ann.post("{path}/{each("accept", "cancel")}", "").text_at("error") == "wrong_status"
+    expect ann.get("{path}/layers").status() == 404
+    expect ann.post("/jobs/{second.text_at("id")}/accept", "").status() == 200
+  })
+}
+
+test "when two quotes that fit one at a time are accepted at once, one is refused" with scenarios {
+  with_server(() => {
+    ann = enroll("ann", 1)
+    ids = List.filled_by(2, _ => ann.post("/jobs", strip(80)).text_at("id"))
+    statuses = simulate(
+      only: [],
+      () => tasks.map_index(2, i => ann.post("/jobs/{ids[i]}/accept", "").status()),
+    )
+    expect statuses.has(200) and statuses.has(409)
+    expect ann.get("/allowance").int_at("held_ms") == 30_499
+  })
+}
+
+test "a quote can't be accepted after its limit is lowered" with scenarios {
+  with_server(() => {
+    ann = enroll("ann", 1)
+    id = ann.post("/jobs", strip(80)).text_at("id")
+    expect log_in("sam").put("/materials/plywood", `{"max_power":79}`).status() == 200
+    expect ann.post("/jobs/{id}/accept", "").text_at("error") == "power_over_limit"
+  })
+}
+
+test "a steward may cancel a member's job, but not accept it" with scenarios {
+  with_server(() => {
+    path = "/jobs/{enroll("ann", 1).post("/jobs", strip(80)).text_at("id")}"
+    expect enroll("bo", 1).post("{path}/{each("accept", "cancel")}", "").status() == 404
+    expect log_in("sam").post("{path}/accept", "").status() == 403
+    expect log_in("sam").post("{path}/cancel", "").status() == 200
   })
 }

@@ -4,7 +4,7 @@ import server/saved_state { Tx }
 import server/store
 import ./access
 import ./drawing { Power }
-import ./job { Job, Plan }
+import ./job { Job, Plan, Status }
 import ./pricing { Settings }
 
 pub data Material { max_power: Power }
@@ -12,10 +12,20 @@ pub data Material { max_power: Power }
 pub type Minutes = Int where 0 <= it <= 1_000_000
 pub data Allowance { monthly_minutes: Minutes }
 
-pub data JobIndexes { member: store.Index<Text> }
+// The totals are kept by the store, so they can't drift from the jobs that they add up.
+pub data JobIndexes {
+  member: store.Index<Text>,
+  open_segments: store.Index<Text>,  // by member
+  held_ms: store.Index<Text>,        // by member
+}
 
 pub JobIndexes is store.Indexes<Text, Private<Job>> {
-  fn add_keys(edit self, _id: Text, stored: Private<Job>) { @member.add(stored.owner) }
+  fn add_keys(edit self, _id: Text, stored: Private<Job>) {
+    job = stored.read_for_index(@member)
+    @member.add(stored.owner)
+    if job.status.is_open { @open_segments.add_amount(stored.owner, job.segment_count) }
+    if job.status.holds_time { @held_ms.add_amount(stored.owner, job.held_ms()) }
+  }
 }
 
 pub type State {
@@ -29,6 +39,12 @@ pub type State {
 pub State is store.Tables
 
 pub const database = saved_state.Database<State>.new()
+
+// Saves a job that has changed. Its plan is large, and goes once there's nothing left to cut.
+pub fn State.save(edit self, entry: access.Entry) {
+  @jobs.put(entry.id, Private(entry.member, entry.job))
+  if not entry.job.status.is_open { @plans.remove(entry.id) }
+}
 
 pub State is saved_state.Stored {
   keeps_members = true
@@ -48,20 +64,83 @@ pub State is saved_state.Stored {
     allowances_kept = allowances.all_changes(before.allowances, (_, _, _) => by_steward)
     tx.guard_rule("only a steward changes an allowance", allowances_kept)
 
-    plans_kept =
-      plans.all_changes(before.plans, (id, was, _) => was is none and not before.jobs.has(id))
-    tx.guard_rule("a job's plan never changes", plans_kept)
-
-    within_limit = jobs.all_changes(before.jobs, (_, _, row) => {
-      row is some(stored)
-        and stored.read(private_rows.read_as(stored.owner)) is some(job)
-        and after.allows(job)
+    plans_kept = plans.all_changes(before.plans, (id, _, now) => {
+      if now is none { not after.has_open_job(id) } else { not before.jobs.has(id) }
     })
 
-    tx.guard_rule("a job is within its material's power limit", within_limit)
+    tx.guard_rule("an open job's plan never changes", plans_kept)
+
+    quotes_kept = jobs.all_changes(before.jobs, (_, was, now) => keeps_quote(was, now))
+    tx.guard_rule("a job keeps its member and its quote", quotes_kept)
+
+    ordered_by_member = jobs.all_changes(before.jobs, (_, was, now) => {
+      now?.owner == tx.user_id or not (becomes(was, now, :quoted) or becomes(was, now, :accepted))
+    })
+
+    tx.guard_rule("only its member orders a job", ordered_by_member)
+
+    within_limit = jobs.all_changes(before.jobs, (_, was, now) => {
+      after.allows_power(now) or not (becomes(was, now, :quoted) or becomes(was, now, :accepted))
+    })
+
+    tx.guard_rule("a job goes ahead only within its material's power limit", within_limit)
+
+    holds_fit = jobs.all_changes(before.jobs, (_, was, now) => {
+      held_by(now) <= held_by(was) or (now is some(row) and after.is_within_allowance(row.owner))
+    })
+
+    tx.guard_rule("time is held only if it fits the allowance", holds_fit)
+
+    // A request may break a quota, and then gets 409 with its message.
+    is_adding = jobs.size() > before.jobs.size()
+    has_room = jobs.count_by(it => it.open_segments, tx.user_id) <= 200
+      and jobs.sum_by(it => it.open_segments, tx.user_id) <= 250_000
+
+    tx.guard_rule(
+      "a member has at most 200 open jobs, of 250,000 segments in all",
+      has_room or not is_adding,
+      message: "You have too many open jobs. Cancel some first.",
+    )
+
+    tx.guard_rule(
+      "a member has at most 100,000 jobs",
+      jobs.count_by(it => it.member, tx.user_id) <= 100_000 or not is_adding,
+      message: "You have too many jobs.",
+    )
   }
 }
 
-fn State.allows(self, job: Job) -> Bool {
+// The rest of this file is for the rules alone. It reads any member's job, and shares no code with
+// the routes' own checks.
+
+fn job_in(row: Private<Job>?) -> Job? {
+  stored = try row
+  stored.read(private_rows.read_as(stored.owner))
+}
+
+fn State.has_open_job(self, id: Str) -> Bool { job_in(@jobs.get(id))?.status.is_open == true }
+
+fn keeps_quote(was: Private<Job>?, now: Private<Job>?) -> Bool {
+  earlier = job_in(was) else return true
+  later = job_in(now) else return false
+  was?.owner == now?.owner
+    and earlier.quote == later.quote
+    and earlier.material == later.material
+    and earlier.power == later.power
+}
+
+fn becomes(was: Private<Job>?, now: Private<Job>?, status: Status) -> Bool {
+  job_in(now)?.status == status and job_in(was)?.status != status
+}
+
+fn State.allows_power(self, row: Private<Job>?) -> Bool {
+  job = job_in(row) else return false
   @materials.get(job.material) is some(material) and job.power <= material.max_power
+}
+
+fn held_by(row: Private<Job>?) -> Int { job_in(row)?.held_ms() else 0 }
+
+fn State.is_within_allowance(self, member: Str) -> Bool {
+  allowance = @allowances.get(member) else return false
+  @jobs.sum_by(it => it.held_ms, member) <= allowance.monthly_minutes * 60_000
 }

@@ -1,6 +1,7 @@
 // These tests break each rule in `State.rules` on purpose. The routes never do, so nothing else
 // would notice if a rule were weakened or removed.
 
+import error
 import ./drawing { Layer }
 import ./shapes { line }
 
@@ -16,6 +17,7 @@ fn is_allowed(before: State, user_id: Str, make_edit: fn(edit State)) -> Bool {
 fn workshop() -> State {
   var state = State {}
   state.materials.put("plywood", Material { max_power: 80 })
+  state.allowances.put("ann", Allowance { monthly_minutes: 1 })
   state
 }
 
@@ -53,9 +55,59 @@ test "a job is within its material's power limit" {
   expect not is_allowed(State {}, "ann", state => state.submit("a", "ann", 1))
 }
 
-test "a job's plan never changes" {
-  var before = workshop()
-  before.submit("a", "ann", 50)
+// Ann has the quotes "a" and "b". Each is for just over half of her allowance.
+fn with_quotes() -> State {
+  var state = workshop()
+  for id in ["a", "b"] { state.submit(id, "ann", 80) }
+  state
+}
+
+// Changes a job with none of a route's checks.
+fn State.force(edit self, id: Str, change: fn(edit Job) fails error.Error) {
+  var job = job_in(@jobs.get(id)) else panic("the test made that job")
+  change(edit job) catch e { panic("the job refused: {e}") }
+  @save(access.Entry { id, member: "ann", job })
+}
+
+fn State.accept(edit self, id: Str) { @force(id, job => job.accept(Int.max_value())) }
+
+test "an open job's plan never changes" {
+  before = with_quotes()
+  expect is_allowed(before, "ann", state => state.force("a", job => job.cancel()))
   expect not is_allowed(before, "ann", state => state.plans.put("a", Private("ann", plan_at(51))))
   expect not is_allowed(before, "ann", state => state.plans.remove("a"))
+}
+
+test "a job keeps its member and its quote" {
+  (member, power) = each(("bo", 80), ("ann", 70))
+  other = Private(member, Job("strip", "plywood", plan_at(power), Moment.epoch()))
+  expect not is_allowed(with_quotes(), "ann", state => state.jobs.put("a", other))
+  expect not is_allowed(with_quotes(), "ann", state => state.jobs.remove("a"))
+}
+
+test "only its member orders a job" {
+  expect is_allowed(with_quotes(), "ann", state => state.accept("a"))
+  expect not is_allowed(with_quotes(), each("bo", "sam"), state => state.accept("a"))
+  expect not is_allowed(workshop(), "bo", state => state.submit("a", "ann", 50))
+}
+
+test "a quote isn't accepted once its limit has been lowered" {
+  var before = with_quotes()
+  before.materials.put("plywood", Material { max_power: 79 })
+  expect not is_allowed(before, "ann", state => state.accept("a"))
+}
+
+test "time is held only if it fits the allowance" {
+  var before = with_quotes()
+  before.accept("a")
+  expect not is_allowed(before, "ann", state => state.accept("b"))
+}
+
+test "a member has at most 200 open jobs" {
+  expect is_allowed(workshop(), "ann", state => for i in 0..200 { state.submit("{i}", "ann", 9) })
+  expect not is_allowed(
+    workshop(),
+    "ann",
+    state => for i in 0..201 { state.submit("{i}", "ann", 9) },
+  )
 }
