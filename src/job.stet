@@ -1,15 +1,28 @@
 // One job, from its quote onward. Only this module can change one.
 import error
+import json { Json }
 import server/store
 import ./drawing { Layer, Power }
-import ./meter { Meter, Quote }
+import ./meter { Meter, Position, Quote }
 
-// An open job may still be cut. A job that holds time has its quote set aside from the allowance.
+// An open job may still be cut. A job that holds time has the rest of its quote set aside
+// from the allowance.
 pub table Status | is_open: Bool | holds_time: Bool {
   quoted         | true          | false
   accepted       | true          | true
+  running        | true          | true
+  stopped        | true          | true
+  finished       | false         | false
   canceled       | false         | false
 }
+
+// How a run ended. It's `stopped` if someone chose to stop it, and `fault` if the machine failed.
+pub type Report = finished | stopped(Stop) | fault(Stop)
+pub data Stop { at: Position }
+pub Report is Json { tag = :member("outcome") }
+
+// A run that has ended.
+pub data Run { report: Report, ended_at: Moment, charge_ms: Size }
 
 pub type Job {
   pub readonly name: Text,
@@ -19,8 +32,21 @@ pub type Job {
   pub readonly quote: Quote,
   pub readonly quoted_at: Moment,
   pub readonly status: Status,
+  pub readonly reached: Position = meter.beginning,  // the furthest that any run has come
+  pub readonly runs: List<Run> = [],
 }
-  claim @quote.total_ms >= 0
+  // However often a job stops and resumes, its runs add up to no more than its quote.
+  claim @runs.sum(run => run.charge_ms) <= @quote.total_ms
+  // Nothing is charged until the quote has been accepted.
+  claim @status is not :quoted or @runs.is_empty()
+
+  // Only `end_run` charges anything or moves the job along its path.
+  claim every method except [end_run] {
+    @reached == old @reached
+      and @runs.map(run => run.charge_ms) == (old @runs).map(run => run.charge_ms)
+  }
+
+  claim every method { @quote == old @quote }
 
 pub Job is store.Row, Equal
 
@@ -34,6 +60,7 @@ pub fn Job.new(name: Str, material: Str, plan: Plan, now: Moment) -> Job {
   claim every layer in plan.layers { layer.power <= result.power }
   claim any layer in plan.layers { layer.power == result.power }
   claim result.quote.total_ms == plan.meter.cost_of_path(plan.meter.end())
+  claim result.reached == meter.beginning and result.runs.is_empty()
 
   proof meter.cost_only_grows(plan.meter, plan.meter.end(), plan.meter.end())
   strongest = plan.layers.max_by(layer => layer.power) else panic("there is a layer")
@@ -48,9 +75,26 @@ pub fn Job.new(name: Str, material: Str, plan: Plan, now: Moment) -> Job {
   }
 }
 
+// What the path costs as far as the job has reached.
+fn Job.metered_ms(self) -> Int { @runs.sum(run => run.charge_ms) }
+
+fn Job.is_metered_by(self, job_meter: Meter) -> Bool {
+  job_meter.cost_to(job_meter.end()) == @quote.total_ms
+    and job_meter.cost_to(@reached) == @metered_ms()
+}
+
+// What the member has paid.
+pub fn Job.charged_ms(self) -> Int {
+  claim 0 <= result <= @quote.total_ms
+
+  @runs.sum(run => run.charge_ms)
+}
+
 // The time that's set aside from the member's allowance for this job.
 pub fn Job.held_ms(self) -> Int {
-  if @status.holds_time { @quote.total_ms } else { 0 }
+  claim result >= 0 and result + @charged_ms() <= @quote.total_ms
+
+  if @status.holds_time { @quote.total_ms - @metered_ms() } else { 0 }
 }
 
 pub fn Job.fits(self, available_ms: Int) -> Bool { @quote.total_ms <= available_ms }
@@ -70,10 +114,76 @@ pub fn Job.accept(edit self, available_ms: Int) {
   @status = :accepted
 }
 
+// Runs are numbered from 1.
+pub fn Job.current_run(self) -> Int? {
+  if @status is :running { @runs.size + 1 } else { none }
+}
+
+pub fn Job.start(edit self) {
+  claim succeeds == (old @status is :accepted)
+
+  if @status is not :accepted { fail @wrong_status() }
+  @status = :running
+}
+
+// Ends the current run, and charges it for the path that no earlier run had completed.
+pub fn Job.end_run(edit self, job_meter: Meter, report: Report, now: Moment) {
+  require @is_metered_by(job_meter)
+
+  claim @runs.sum(run => run.charge_ms) == job_meter.cost_of_path(@reached)
+  claim if fails { identical(self, old self) }
+  claim if succeeds {
+    match report {
+      :finished => @reached == max(old @reached, job_meter.end())
+      :stopped(stop) | :fault(stop) => @reached == max(old @reached, stop.at)
+    }
+  }
+
+  claim if succeeds {
+    @runs.size == (old @runs).size + 1
+      and @runs[..@runs.size - 1] == old @runs
+      and @runs[@runs.size - 1].charge_ms
+        == job_meter.cost_of_path(@reached) - job_meter.cost_of_path(old @reached)
+  }
+
+  claim if old @status is :running and report is :finished { succeeds }
+
+  if @status is not :running { fail @wrong_status() }
+  at = report.position(job_meter)
+  if report is not :finished and not job_meter.is_on_path(at) {
+    fail error.new(422, "That position isn't on the job's path.", code: "not_on_path")
+  }
+
+  // A machine may back up before it resumes, and stop again short of where it had been.
+  reached = max(@reached, at)
+  proof meter.cost_only_grows(job_meter, @reached, reached)
+  proof meter.cost_only_grows(job_meter, at, job_meter.end())
+  charge_ms = job_meter.cost_to(reached) - @metered_ms()
+  @runs.push(Run { report, ended_at: now, charge_ms })
+  @reached = reached
+  @status = if report is :finished { :finished } else { :stopped }
+}
+
+fn Report.position(self, job_meter: Meter) -> Position {
+  match self {
+    :finished => job_meter.end()
+    :stopped(stop) | :fault(stop) => stop.at
+  }
+}
+
+// Puts a stopped job back in the queue. Its time is still held, so it always fits.
+pub fn Job.resume(edit self) {
+  claim succeeds == (old @status is :stopped)
+
+  if @status is not :stopped { fail @wrong_status() }
+  @status = :accepted
+}
+
+// A running job can't be canceled, since its run still has to be charged.
 pub fn Job.cancel(edit self) {
   claim if succeeds { @held_ms() == 0 }
 
-  if not @status.is_open { fail @wrong_status() }
+  if not @status.is_open or @status is :running { fail @wrong_status() }
   @status = :canceled
 }
 

@@ -1,0 +1,74 @@
+import ./meter { Along }
+import ./pricing { Settings }
+import ./shapes { line }
+
+// Two passes of a 100 mm line. Each takes 10,005 ms, with 483 ms of travel before the second.
+fn strip() -> Plan {
+  layer = Layer { speed: 10.0, power: 50, passes: 2, segments: [line(0.0, 0.0, 100.0, 0.0)] }
+  Plan { layers: [layer], meter: pricing.meter_for(Settings {}, [layer]) }
+}
+
+fn running() -> Job {
+  var job = Job("strip", "plywood", strip(), Moment.epoch())
+  job.accept(20_493)
+  job.start()
+  job
+}
+
+fn stop_at(pass: Size, along_mm: Along) -> Stop {
+  Stop { at: Position { layer: 0, pass, segment: 0, along_mm } }
+}
+
+fn Job.report(edit self, report: Report) { @end_run(strip().meter, report, Moment.epoch()) }
+
+fn Job.restart(edit self) {
+  @resume()
+  @start()
+}
+
+test "a quote fits only if all of it is available" {
+  var job = Job("strip", "plywood", strip(), Moment.epoch())
+  expect job.accept(20_492) fails error.Error { status: 409, .. }
+  expect job.start() fails error.Error { status: 409, .. }
+  job.accept(20_493)
+}
+
+test "a job that's stopped and resumed costs the same as one that isn't" {
+  var job = running()
+  job.report(:stopped(stop_at(0, 40)))
+  expect job.charged_ms() == 4002 and job.held_ms() == 16_491
+
+  job.restart()
+  job.report(:fault(stop_at(1, 20)))
+  job.restart()
+  job.report(:finished)
+  expect job.runs.map(run => run.charge_ms) == [4002, 8487, 8004]
+  expect job.charged_ms() == 20_493 and job.held_ms() == 0
+}
+
+test "a run that stops short of an earlier one is free, and the job keeps its place" {
+  var job = running()
+  job.report(:stopped(stop_at(0, 40)))
+  job.restart()
+  job.report(:stopped(stop_at(0, 39)))
+  expect job.charged_ms() == 4002 and job.reached == stop_at(0, 40).at
+}
+
+test "a report from beyond the path is refused, and the run goes on" {
+  var job = running()
+  expect job.report(:stopped(each(stop_at(2, 0), stop_at(0, 101)))) fails error.Error {
+    status: 422,
+    ..,
+  }
+
+  expect job.current_run() == 1
+}
+
+test "a job is canceled only once it has stopped, and what it has cut is still charged" {
+  var job = running()
+  expect job.cancel() fails error.Error { status: 409, .. }
+  job.report(:stopped(stop_at(0, 40)))
+  job.cancel()
+  expect job.charged_ms() == 4002 and job.held_ms() == 0
+  expect job.resume() fails error.Error { status: 409, .. }
+}
