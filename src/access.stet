@@ -15,22 +15,32 @@ pub const head_steward_role = 2
 
 pub fn is_steward(role: Int) -> Bool { role >= steward_role }
 
-type Kind = member | steward
+type Kind = member | steward | machine
+
+// The library gives this prefix to a team key's caller, and to nobody else. The machine's are the
+// only such keys.
+pub fn is_machine(id: Str) -> Bool { id.starts_with("key:") }
+
+fn kind_of(id: Str, role: Int) -> Kind {
+  if is_machine(id) { :machine } else if is_steward(role) { :steward } else { :member }
+}
 
 // Who is asking. The fields are private, so that handlers can't make one up.
 pub check Viewer { id: Text, kind: Kind }
 
 pub fn viewer_for(caller: http.SignedIn<Text>) -> Viewer {
-  claim result.id == caller.id and (result.kind is :member or caller.role >= steward_role)
+  claim result.id == caller.id
+  claim result.kind is :member or caller.role >= steward_role or is_machine(caller.id)
 
-  Viewer { id: caller.id, kind: if is_steward(caller.role) { :steward } else { :member } }
+  Viewer { id: caller.id, kind: kind_of(caller.id, caller.role) }
 }
 
 // Who a change is for. Use this inside a change, so that a proof of the rules knows it too.
 pub fn writer_for(tx: Tx) -> Viewer {
-  claim result.id == tx.user_id and (result.kind is :member or tx.role >= steward_role)
+  claim result.id == tx.user_id
+  claim result.kind is :member or tx.role >= steward_role or is_machine(tx.user_id)
 
-  Viewer { id: tx.user_id, kind: if is_steward(tx.role) { :steward } else { :member } }
+  Viewer { id: tx.user_id, kind: kind_of(tx.user_id, tx.role) }
 }
 
 // Returns none if the viewer may not see this row.
@@ -58,12 +68,17 @@ pub fn plan(state: State, viewer: Viewer, id: Str) -> Plan {
 }
 
 // To order a job is to ask for it to be cut at its member's expense.
-pub type Action = order | cancel
+pub type Action = order | cancel | see_queue
 
 table may(action: Action, kind: Kind, is_own_job: Bool) -> Bool {
-  :order or :cancel | _        | true => true
-  :cancel           | :steward | _    => true
-  _                 | _        | _    => false
+  :order or :cancel | _                    | true => true
+  :cancel           | :steward             | _    => true
+  :see_queue        | :steward or :machine | _    => true
+  _                 | _                    | _    => false
+}
+
+pub fn Viewer.permit(self, action: Action) {
+  if not may(action, @kind, false) { fail error.forbidden() }
 }
 
 // Returns a job that the viewer may act on, to be changed and then passed to `State.save`.

@@ -10,6 +10,7 @@ import ./allowances { Balance }
 import ./drawing { Layer }
 import ./job { Job, Plan }
 import ./job_view { JobPage, JobView, view_of }
+import ./machine_keys { open_to_machine }
 import ./materials { MaterialName }
 import ./paging { Wanted }
 import ./pricing { NoLength, Settings }
@@ -17,14 +18,14 @@ import ./state { database }
 
 pub fn add_routes(edit router: http.Router<Text>) {
   router.read("GET /jobs", list)
-  router.read("GET /jobs/:id", show)
   router.write("POST /jobs/:id/accept", accept)
   router.write("POST /jobs/:id/cancel", cancel)
+  router.with(open_to_machine, group => group.read("GET /jobs/:id", show))
 
   // These handle a whole drawing.
   router.with(http.Options { max_body: 8 << 20, cpu: 2s }, group => {
     group.write("POST /jobs", submit)
-    group.read("GET /jobs/:id/layers", show_layers)
+    group.with(open_to_machine, inner => inner.read("GET /jobs/:id/layers", show_layers))
   })
 }
 

@@ -14,8 +14,10 @@ import ./access
 import ./accounts
 import ./allowances
 import ./jobs
+import ./machine_keys
 import ./machine_settings
 import ./materials
+import ./runs
 import ./state { database }
 
 // A saved job is read only through `access.read`, which has a claim about who may see it, and by
@@ -26,8 +28,10 @@ fn add_routes(edit router: http.Router<Text>) {
   accounts.add_routes(edit router)
   allowances.add_routes(edit router)
   jobs.add_routes(edit router)
+  machine_keys.add_routes(edit router)
   machine_settings.add_routes(edit router)
   materials.add_routes(edit router)
+  runs.add_routes(edit router)
   router.health("/healthz", () => true)
 }
 

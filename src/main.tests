@@ -3,7 +3,7 @@ import server/access_test { Customer }
 import server/request_search
 import server/scenarios { anonymous }
 import server/two_worlds
-import ./workshop { enroll, log_in, strip, with_server }
+import ./workshop { enroll, log_in, new_machine, strip, with_server }
 
 fn set_up_customer(name: Str) -> Customer {
   (member, spare, sam) = (enroll(name, 1), log_in(name), log_in("sam"))
@@ -11,8 +11,8 @@ fn set_up_customer(name: Str) -> Customer {
   _ = member.post("/jobs", strip(50).replace("strip", name))
   Customer {
     people: [member],
-    staff: [sam],
-    staff_only: ["/materials/:name", "PATCH /settings", "/members/*"],
+    staff: [sam, new_machine()],
+    staff_only: ["/materials/:name", "PATCH /settings", "/members/*", "/machine-keys/*", "/queue"],
     leavers: [(spare, spare.new_request("POST", "/logout", ""))],
   }
 }

@@ -17,14 +17,16 @@ pub data JobIndexes {
   member: store.Index<Text>,
   open_segments: store.Index<Text>,  // by member
   held_ms: store.Index<Text>,        // by member
+  queue: store.Index<Text>,          // by id
 }
 
 pub JobIndexes is store.Indexes<Text, Private<Job>> {
-  fn add_keys(edit self, _id: Text, stored: Private<Job>) {
+  fn add_keys(edit self, id: Text, stored: Private<Job>) {
     job = stored.read_for_index(@member)
     @member.add(stored.owner)
     if job.status.is_open { @open_segments.add_amount(stored.owner, job.segment_count) }
     if job.status.holds_time { @held_ms.add_amount(stored.owner, job.held_ms()) }
+    if job.status is :accepted | :running { @queue.add(id) }
   }
 }
 

@@ -48,3 +48,15 @@ pub fn strip(power: Int) -> Text {
   layer = `{"speed":10,"power":` + "{power}" + `,"passes":2,"segments":[` + line + "]}"
   `{"name":"strip","material":"plywood","layers":[` + layer + "]}"
 }
+
+// Has a member accept a strip at 80% power, for 30,499 ms, and returns the job's path.
+pub fn accepted_job(member: TestClient) -> Text {
+  path = "/jobs/{member.post("/jobs", strip(80)).text_at("id")}"
+  expect member.post("{path}/accept", "").status() == 200
+  path
+}
+
+pub fn new_machine() -> TestClient {
+  made = log_in("sam").post("/machine-keys", `{"label":"laser","password":"sam password"}`)
+  as_user("laser").with_login(made, token_at: "key")
+}
