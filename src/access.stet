@@ -5,7 +5,9 @@ import error
 import server/http
 import server/private_rows { Private }
 import server/saved_state { Tx }
-import ./job { Job, Plan }
+import ./drawing { Layer }
+import ./job { Job }
+import ./meter { Meter }
 import ./state { State }
 
 pub const steward_role = 1
@@ -62,19 +64,23 @@ pub fn entry(state: State, viewer: Viewer, id: Str) -> Entry {
   error.found(read_entry(viewer, id, error.found(state.jobs.get(id))))
 }
 
-pub fn plan(state: State, viewer: Viewer, id: Str) -> Plan {
-  stored = error.found(state.plans.get(id))
-  error.found(read(viewer, stored))
+pub fn layers(state: State, viewer: Viewer, id: Str) -> List<Layer> {
+  error.found(state.plans.read(id, stored => error.found(read(viewer, stored)?.layers)))
+}
+
+pub fn meter(state: State, viewer: Viewer, id: Str) -> Meter {
+  error.found(state.plans.read(id, stored => error.found(read(viewer, stored)?.meter)))
 }
 
 // To order a job is to ask for it to be cut at its member's expense.
-pub type Action = order | cancel | see_queue
+pub type Action = order | cancel | see_queue | start | report
 
 table may(action: Action, kind: Kind, is_own_job: Bool) -> Bool {
-  :order or :cancel | _                    | true => true
-  :cancel           | :steward             | _    => true
-  :see_queue        | :steward or :machine | _    => true
-  _                 | _                    | _    => false
+  :order or :cancel     | _                    | true => true
+  :cancel               | :steward             | _    => true
+  :start                | :machine             | _    => true
+  :see_queue or :report | :steward or :machine | _    => true
+  _                     | _                    | _    => false
 }
 
 pub fn Viewer.permit(self, action: Action) {

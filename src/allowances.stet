@@ -1,9 +1,11 @@
 // Each member's monthly allowance. An account has none until a steward enrolls it.
 import error
 import json { Json }
+import time
 import server/http { Request, Response, SignedIn, Staff }
 import server/verbs { Verbs }
 import ./access
+import ./job { month_of }
 import ./paging { Wanted }
 import ./state { Allowance, database, Minutes, State }
 
@@ -13,19 +15,31 @@ pub fn add_routes(edit router: http.Router<Text>) {
   router.write("PUT /members/:id/allowance", set_allowance)
 }
 
-pub data Balance is Json { allowance_ms: Int, held_ms: Int, available_ms: Int }
+pub data Balance is Json {
+  month: time.YearMonth,
+  allowance_ms: Int,
+  charged_ms: Int,
+  held_ms: Int,
+  available_ms: Int,
+}
 
-pub fn balance(state: State, member: Str) -> Balance {
+// Charges belong to a month. Holds don't, so a job that waits past the end of one month takes its
+// time from the next.
+pub fn balance(state: State, member: Str, now: Moment) -> Balance {
   allowance = state.allowances.get(member) else fail not_enrolled()
   allowance_ms = allowance.monthly_minutes * 60_000
+  month = month_of(now)
+  charged_ms = state.jobs.sum_by(it => it.charged_ms, (member, month))
   held_ms = state.jobs.sum_by(it => it.held_ms, member)
 
   // A steward may lower an allowance below what's already taken.
-  Balance { allowance_ms, held_ms, available_ms: max(allowance_ms - held_ms, 0) }
+  available_ms = max(allowance_ms - charged_ms - held_ms, 0)
+  Balance { month, allowance_ms, charged_ms, held_ms, available_ms }
 }
 
 fn show(caller: SignedIn<Text>, request: Request) -> Balance {
-  database.read(request, state => balance(state, caller.id))
+  now = Clock.now()
+  database.read(request, state => balance(state, caller.id, now))
 }
 
 fn not_enrolled() -> error.Error {

@@ -1,6 +1,7 @@
 // One job, from its quote onward. Only this module can change one.
 import error
 import json { Json }
+import time
 import server/store
 import ./drawing { Layer, Power }
 import ./meter { Meter, Position, Quote }
@@ -23,6 +24,11 @@ pub Report is Json { tag = :member("outcome") }
 
 // A run that has ended.
 pub data Run { report: Report, ended_at: Moment, charge_ms: Size }
+
+pub fn month_of(moment: Moment) -> time.YearMonth {
+  date = time.date(moment)
+  time.YearMonth { year: date.year, month: date.month }
+}
 
 pub type Job {
   pub readonly name: Text,
@@ -117,6 +123,10 @@ pub fn Job.accept(edit self, available_ms: Int) {
 // Runs are numbered from 1.
 pub fn Job.current_run(self) -> Int? {
   if @status is :running { @runs.size + 1 } else { none }
+}
+
+pub fn Job.ended_run(self, number: Int) -> Run? {
+  if 1 <= number <= @runs.size { @runs[number - 1] } else { none }
 }
 
 pub fn Job.start(edit self) {

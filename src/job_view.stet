@@ -1,8 +1,10 @@
 // A job as the API shows it.
 import json { Json }
 import ./access { Entry }
-import ./job { Status }
-import ./meter { Quote }
+import ./job { Report, Run, Status }
+import ./meter { Position, Quote }
+
+pub data RunView { number: Int, report: Report, ended_at: Moment, charge_ms: Int }
 
 pub data JobView {
   id: Text,
@@ -13,6 +15,10 @@ pub data JobView {
   quote: Quote,
   quoted_at: Moment,
   held_ms: Int,
+  charged_ms: Int,
+  current_run: Int?,
+  cut_from: Position?,  // where the current or the next run begins
+  runs: List<RunView>,
 }
 
 pub JobView is Json
@@ -31,5 +37,13 @@ pub fn view_of(entry: Entry) -> JobView {
     quote: job.quote,
     quoted_at: job.quoted_at,
     held_ms: job.held_ms(),
+    charged_ms: job.charged_ms(),
+    current_run: job.current_run(),
+    cut_from: if job.status.is_open { job.reached } else { none },
+    runs: List.filled_by(job.runs.size, i => view_of_run(i + 1, job.runs[i])),
   }
+}
+
+fn view_of_run(number: Int, run: Run) -> RunView {
+  RunView { number, report: run.report, ended_at: run.ended_at, charge_ms: run.charge_ms }
 }

@@ -19,6 +19,7 @@ import ./state { database }
 pub fn add_routes(edit router: http.Router<Text>) {
   router.read("GET /jobs", list)
   router.write("POST /jobs/:id/accept", accept)
+  router.write("POST /jobs/:id/resume", resume)
   router.write("POST /jobs/:id/cancel", cancel)
   router.with(open_to_machine, group => group.read("GET /jobs/:id", show))
 
@@ -49,7 +50,7 @@ fn submit(caller: SignedIn<Text>, request: Request, new: NewJob) -> Response {
   settings = database.state().settings
   plan = request.compute(() => plan_for(settings, new.layers))
   database.write(request, caller, (state, tx) => {
-    allowance = allowances.balance(state, tx.user_id)
+    allowance = allowances.balance(state, tx.user_id, tx.now)
     job = Job(new.name, new.material, plan, tx.now)
     materials.check_power(state, job)
 
@@ -78,7 +79,17 @@ fn accept(caller: SignedIn<Text>, request: Request, id: Str) -> Response {
   database.write(request, caller, (state, tx) => {
     var entry = access.entry_to(:order, state, access.writer_for(tx), id)
     materials.check_power(state, entry.job)
-    entry.job.accept(allowances.balance(state, entry.member).available_ms)
+    entry.job.accept(allowances.balance(state, entry.member, tx.now).available_ms)
+    state.save(entry)
+    http.json_of(200, view_of(entry))
+  })
+}
+
+fn resume(caller: SignedIn<Text>, request: Request, id: Str) -> Response {
+  database.write(request, caller, (state, tx) => {
+    var entry = access.entry_to(:order, state, access.writer_for(tx), id)
+    materials.check_power(state, entry.job)
+    entry.job.resume()
     state.save(entry)
     http.json_of(200, view_of(entry))
   })
@@ -114,6 +125,6 @@ data Drawing is Json { layers: List<Layer> }
 
 fn show_layers(caller: SignedIn<Text>, request: Request, id: Str) -> Drawing {
   database.read(request, state => {
-    Drawing { layers: access.plan(state, access.viewer_for(caller), id).layers }
+    Drawing { layers: access.layers(state, access.viewer_for(caller), id) }
   })
 }

@@ -3,16 +3,24 @@ import server/access_test { Customer }
 import server/request_search
 import server/scenarios { anonymous }
 import server/two_worlds
-import ./workshop { enroll, log_in, new_machine, strip, with_server }
+import ./workshop { accepted_job, ended, enroll, log_in, new_machine, run, strip, with_server }
 
 fn set_up_customer(name: Str) -> Customer {
-  (member, spare, sam) = (enroll(name, 1), log_in(name), log_in("sam"))
+  (member, spare, sam) = (enroll(name, 2), log_in(name), log_in("sam"))
   _ = sam.put("/materials/felt", `{"max_power":20}`)
   _ = member.post("/jobs", strip(50).replace("strip", name))
+  machine = new_machine()
+  path = accepted_job(member)
+  _ = run(machine, path, ended("fault", 0, 50))
+  _ = member.post("{path}/resume", "")
+  _ = run(machine, path, ended("fault", 1, 50))
   Customer {
     people: [member],
-    staff: [sam, new_machine()],
-    staff_only: ["/materials/:name", "PATCH /settings", "/members/*", "/machine-keys/*", "/queue"],
+    staff: [sam, machine],
+    staff_only: [
+      "/materials/:name", "PATCH /settings", "/members/*", "/machine-keys/*", "/queue",
+      "/jobs/:id/start", "/jobs/:id/runs/*",
+    ],
     leavers: [(spare, spare.new_request("POST", "/logout", ""))],
   }
 }

@@ -1,10 +1,11 @@
 // The stored data, and the rules that every change to it has to pass.
+import time
 import server/private_rows { Private }
 import server/saved_state { Tx }
 import server/store
 import ./access
 import ./drawing { Power }
-import ./job { Job, Plan, Status }
+import ./job { Job, month_of, Plan, Status }
 import ./pricing { Settings }
 
 pub data Material { max_power: Power }
@@ -15,9 +16,10 @@ pub data Allowance { monthly_minutes: Minutes }
 // The totals are kept by the store, so they can't drift from the jobs that they add up.
 pub data JobIndexes {
   member: store.Index<Text>,
-  open_segments: store.Index<Text>,  // by member
-  held_ms: store.Index<Text>,        // by member
-  queue: store.Index<Text>,          // by id
+  open_segments: store.Index<Text>,                 // by member
+  held_ms: store.Index<Text>,                       // by member
+  charged_ms: store.Index<(Text, time.YearMonth)>,  // by member and month
+  queue: store.Index<Text>,                         // by id
 }
 
 pub JobIndexes is store.Indexes<Text, Private<Job>> {
@@ -27,6 +29,9 @@ pub JobIndexes is store.Indexes<Text, Private<Job>> {
     if job.status.is_open { @open_segments.add_amount(stored.owner, job.segment_count) }
     if job.status.holds_time { @held_ms.add_amount(stored.owner, job.held_ms()) }
     if job.status is :accepted | :running { @queue.add(id) }
+    for run in job.runs {
+      @charged_ms.add_amount((stored.owner, month_of(run.ended_at)), run.charge_ms)
+    }
   }
 }
 
@@ -82,13 +87,22 @@ pub State is saved_state.Stored {
     tx.guard_rule("only its member orders a job", ordered_by_member)
 
     within_limit = jobs.all_changes(before.jobs, (_, was, now) => {
-      after.allows_power(now) or not (becomes(was, now, :quoted) or becomes(was, now, :accepted))
+      after.allows_power(now)
+        or not (becomes(was, now, :quoted)
+          or becomes(was, now, :accepted)
+          or becomes(was, now, :running))
     })
 
     tx.guard_rule("a job goes ahead only within its material's power limit", within_limit)
 
+    may_report = by_steward or access.is_machine(tx.user_id)
+    reported =
+      jobs.all_changes(before.jobs, (_, was, now) => may_report or run_count(was) == run_count(now))
+    tx.guard_rule("only the machine or a steward ends a run", reported)
+
     holds_fit = jobs.all_changes(before.jobs, (_, was, now) => {
-      held_by(now) <= held_by(was) or (now is some(row) and after.is_within_allowance(row.owner))
+      held_by(now) <= held_by(was)
+        or (now is some(row) and after.is_within_allowance(row.owner, tx.now))
     })
 
     tx.guard_rule("time is held only if it fits the allowance", holds_fit)
@@ -140,9 +154,12 @@ fn State.allows_power(self, row: Private<Job>?) -> Bool {
   @materials.get(job.material) is some(material) and job.power <= material.max_power
 }
 
+fn run_count(row: Private<Job>?) -> Int { job_in(row)?.runs.size else 0 }
+
 fn held_by(row: Private<Job>?) -> Int { job_in(row)?.held_ms() else 0 }
 
-fn State.is_within_allowance(self, member: Str) -> Bool {
+fn State.is_within_allowance(self, member: Str, now: Moment) -> Bool {
   allowance = @allowances.get(member) else return false
-  @jobs.sum_by(it => it.held_ms, member) <= allowance.monthly_minutes * 60_000
+  charged_ms = @jobs.sum_by(it => it.charged_ms, (member, month_of(now)))
+  charged_ms + @jobs.sum_by(it => it.held_ms, member) <= allowance.monthly_minutes * 60_000
 }

@@ -3,6 +3,7 @@
 
 import error
 import ./drawing { Layer }
+import ./job { Report }
 import ./shapes { line }
 
 // Returns whether the rules let `user_id` make this edit. Sam is the only steward.
@@ -100,6 +101,32 @@ test "a quote isn't accepted once its limit has been lowered" {
 test "time is held only if it fits the allowance" {
   var before = with_quotes()
   before.accept("a")
+  expect not is_allowed(before, "ann", state => state.accept("b"))
+}
+
+test "a job isn't started once its limit has been lowered" {
+  var before = with_quotes()
+  before.accept("a")
+  expect is_allowed(before, "key:1", state => state.force("a", job => job.start()))
+  before.materials.put("plywood", Material { max_power: 79 })
+  expect not is_allowed(before, "key:1", state => state.force("a", job => job.start()))
+}
+
+fn State.run(edit self, id: Str, report: Report) {
+  plan = plan_at(80)
+  @force(id, running => {
+    running.start()
+    running.end_run(plan.meter, report, Moment.epoch())
+  })
+}
+
+test "only the machine or a steward ends a run, and its charge counts against the allowance" {
+  var before = with_quotes()
+  before.accept("a")
+  expect is_allowed(before, each("key:1", "sam"), state => state.run("a", :finished))
+  expect not is_allowed(before, "ann", state => state.run("a", :finished))
+
+  before.run("a", :finished)
   expect not is_allowed(before, "ann", state => state.accept("b"))
 }
 

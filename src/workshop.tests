@@ -1,6 +1,6 @@
 // Helpers for the scenes, which run the real server on a simulated network, disk and clock.
 import json
-import server/scenarios { TestClient, anonymous, as_user }
+import server/scenarios { Reply, TestClient, anonymous, as_user }
 import ./main
 
 // Starts the server with one steward, Sam, who allows plywood at up to 80% power.
@@ -59,4 +59,17 @@ pub fn accepted_job(member: TestClient) -> Text {
 pub fn new_machine() -> TestClient {
   made = log_in("sam").post("/machine-keys", `{"label":"laser","password":"sam password"}`)
   as_user("laser").with_login(made, token_at: "key")
+}
+
+pub const finished = `{"outcome":"finished"}`
+
+// A report that a strip ended this far into one of its passes.
+pub fn ended(outcome: Str, pass: Int, along_mm: Int) -> Text {
+  at = json.object().put("layer", 0).put("pass", pass).put("segment", 0).put("along_mm", along_mm)
+  json.object().put("outcome", outcome).object("at", at).finish()
+}
+
+// Has the machine start a job and then send this report.
+pub fn run(machine: TestClient, path: Str, report: Str) -> Reply {
+  machine.put("{path}/runs/{machine.post("{path}/start", "").int_at("current_run")}", report)
 }
