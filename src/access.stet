@@ -73,11 +73,12 @@ pub fn meter(state: State, viewer: Viewer, id: Str) -> Meter {
 }
 
 // To order a job is to ask for it to be cut at its member's expense.
-pub type Action = order | cancel | see_queue | start | report
+pub type Action = order | cancel | see_queue | start | report | forgive
 
 table may(action: Action, kind: Kind, is_own_job: Bool) -> Bool {
   :order or :cancel     | _                    | true => true
   :cancel               | :steward             | _    => true
+  :forgive              | :steward             | _    => true
   :start                | :machine             | _    => true
   :see_queue or :report | :steward or :machine | _    => true
   _                     | _                    | _    => false

@@ -22,8 +22,14 @@ pub type Report = finished | stopped(Stop) | fault(Stop)
 pub data Stop { at: Position }
 pub Report is Json { tag = :member("outcome") }
 
-// A run that has ended.
-pub data Run { report: Report, ended_at: Moment, charge_ms: Size }
+// A run that has ended. Forgiving it leaves `charge_ms` alone, so its path still counts as metered.
+pub data Run { report: Report, ended_at: Moment, charge_ms: Size, forgiven_by: Text? = none }
+
+pub fn Run.paid_ms(self) -> Size {
+  if @forgiven_by is none { @charge_ms } else { 0 }
+}
+
+pub fn Run.is_forgivable(self) -> Bool { @report is :fault(_) and @forgiven_by is none }
 
 pub fn month_of(moment: Moment) -> time.YearMonth {
   date = time.date(moment)
@@ -43,6 +49,7 @@ pub type Job {
 }
   // However often a job stops and resumes, its runs add up to no more than its quote.
   claim @runs.sum(run => run.charge_ms) <= @quote.total_ms
+  claim every run in @runs { run.forgiven_by is none or run.report is :fault(_) }
   // Nothing is charged until the quote has been accepted.
   claim @status is not :quoted or @runs.is_empty()
 
@@ -93,7 +100,7 @@ fn Job.is_metered_by(self, job_meter: Meter) -> Bool {
 pub fn Job.charged_ms(self) -> Int {
   claim 0 <= result <= @quote.total_ms
 
-  @runs.sum(run => run.charge_ms)
+  @runs.sum(run => run.paid_ms())
 }
 
 // The time that's set aside from the member's allowance for this job.
@@ -187,6 +194,28 @@ pub fn Job.resume(edit self) {
 
   if @status is not :stopped { fail @wrong_status() }
   @status = :accepted
+}
+
+pub fn Job.forgive(edit self, number: Int, steward: Str) {
+  claim succeeds
+    == (1 <= number <= @runs.size
+      and (old @runs)[number - 1].report is :fault(_)
+      and (old @runs)[number - 1].forgiven_by is none)
+  claim if fails { identical(self, old self) }
+  claim if succeeds {
+    @charged_ms() == (old self).charged_ms() - @runs[number - 1].charge_ms
+  }
+
+  run = error.found(@ended_run(number))
+  if run.report is not :fault(_) {
+    fail error.conflict("That run wasn't stopped by a fault.", code: "not_a_fault")
+  }
+
+  if run.forgiven_by is not none {
+    fail error.conflict("That run has already been forgiven.", code: "already_forgiven")
+  }
+
+  @runs[number - 1].forgiven_by = steward
 }
 
 // A running job can't be canceled, since its run still has to be charged.

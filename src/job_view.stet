@@ -4,7 +4,13 @@ import ./access { Entry }
 import ./job { Report, Run, Status }
 import ./meter { Position, Quote }
 
-pub data RunView { number: Int, report: Report, ended_at: Moment, charge_ms: Int }
+pub data RunView {
+  number: Int,
+  report: Report,
+  ended_at: Moment,
+  charge_ms: Int,
+  forgiven_by: Text?,
+}
 
 pub data JobView {
   id: Text,
@@ -45,5 +51,11 @@ pub fn view_of(entry: Entry) -> JobView {
 }
 
 fn view_of_run(number: Int, run: Run) -> RunView {
-  RunView { number, report: run.report, ended_at: run.ended_at, charge_ms: run.charge_ms }
+  RunView {
+    number,
+    report: run.report,
+    ended_at: run.ended_at,
+    charge_ms: run.charge_ms,
+    forgiven_by: run.forgiven_by,
+  }
 }

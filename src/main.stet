@@ -13,6 +13,7 @@ import server/saved_state
 import ./access
 import ./accounts
 import ./allowances
+import ./faults
 import ./jobs
 import ./machine_keys
 import ./machine_settings
@@ -27,6 +28,7 @@ claim never uses private_rows.read_as except [access.read, state.State.rules]
 fn add_routes(edit router: http.Router<Text>) {
   accounts.add_routes(edit router)
   allowances.add_routes(edit router)
+  faults.add_routes(edit router)
   jobs.add_routes(edit router)
   machine_keys.add_routes(edit router)
   machine_settings.add_routes(edit router)

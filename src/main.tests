@@ -14,11 +14,12 @@ fn set_up_customer(name: Str) -> Customer {
   _ = run(machine, path, ended("fault", 0, 50))
   _ = member.post("{path}/resume", "")
   _ = run(machine, path, ended("fault", 1, 50))
+  _ = sam.post("{path}/runs/1/forgive", "")
   Customer {
     people: [member],
     staff: [sam, machine],
     staff_only: [
-      "/materials/:name", "PATCH /settings", "/members/*", "/machine-keys/*", "/queue",
+      "/materials/:name", "PATCH /settings", "/members/*", "/machine-keys/*", "/queue", "/faults",
       "/jobs/:id/start", "/jobs/:id/runs/*",
     ],
     leavers: [(spare, spare.new_request("POST", "/logout", ""))],

@@ -20,6 +20,7 @@ pub data JobIndexes {
   held_ms: store.Index<Text>,                       // by member
   charged_ms: store.Index<(Text, time.YearMonth)>,  // by member and month
   queue: store.Index<Text>,                         // by id
+  forgivable: store.Index<Text>,                    // by id
 }
 
 pub JobIndexes is store.Indexes<Text, Private<Job>> {
@@ -29,8 +30,9 @@ pub JobIndexes is store.Indexes<Text, Private<Job>> {
     if job.status.is_open { @open_segments.add_amount(stored.owner, job.segment_count) }
     if job.status.holds_time { @held_ms.add_amount(stored.owner, job.held_ms()) }
     if job.status is :accepted | :running { @queue.add(id) }
+    if job.runs.any(run => run.is_forgivable()) { @forgivable.add(id) }
     for run in job.runs {
-      @charged_ms.add_amount((stored.owner, month_of(run.ended_at)), run.charge_ms)
+      @charged_ms.add_amount((stored.owner, month_of(run.ended_at)), run.paid_ms())
     }
   }
 }
@@ -100,6 +102,12 @@ pub State is saved_state.Stored {
       jobs.all_changes(before.jobs, (_, was, now) => may_report or run_count(was) == run_count(now))
     tx.guard_rule("only the machine or a steward ends a run", reported)
 
+    forgiven_by_steward = jobs.all_changes(before.jobs, (_, was, now) => {
+      by_steward or forgiven_count(was) == forgiven_count(now)
+    })
+
+    tx.guard_rule("only a steward forgives a run", forgiven_by_steward)
+
     holds_fit = jobs.all_changes(before.jobs, (_, was, now) => {
       held_by(now) <= held_by(was)
         or (now is some(row) and after.is_within_allowance(row.owner, tx.now))
@@ -155,6 +163,11 @@ fn State.allows_power(self, row: Private<Job>?) -> Bool {
 }
 
 fn run_count(row: Private<Job>?) -> Int { job_in(row)?.runs.size else 0 }
+
+fn forgiven_count(row: Private<Job>?) -> Int {
+  job = job_in(row) else return 0
+  job.runs.count(run => run.forgiven_by is not none)
+}
 
 fn held_by(row: Private<Job>?) -> Int { job_in(row)?.held_ms() else 0 }
 

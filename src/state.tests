@@ -3,7 +3,8 @@
 
 import error
 import ./drawing { Layer }
-import ./job { Report }
+import ./job { Report, Stop }
+import ./meter
 import ./shapes { line }
 
 // Returns whether the rules let `user_id` make this edit. Sam is the only steward.
@@ -128,6 +129,18 @@ test "only the machine or a steward ends a run, and its charge counts against th
 
   before.run("a", :finished)
   expect not is_allowed(before, "ann", state => state.accept("b"))
+}
+
+test "only a steward forgives a run" {
+  var before = with_quotes()
+  before.accept("a")
+  before.run("a", :fault(Stop { at: meter.beginning }))
+  expect is_allowed(before, "sam", state => state.force("a", job => job.forgive(1, "sam")))
+  expect not is_allowed(
+    before,
+    each("ann", "key:1"),
+    state => state.force("a", job => job.forgive(1, "sam")),
+  )
 }
 
 test "a member has at most 200 open jobs" {
