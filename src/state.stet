@@ -64,29 +64,35 @@ pub State is saved_state.Stored {
     State { settings, materials, allowances, jobs, plans } = after
 
     by_steward = access.is_steward(tx.role)
-    settings_kept = by_steward or settings == before.settings
-    tx.guard_rule("only a steward changes the settings", settings_kept)
+    settings_by_steward = by_steward or settings == before.settings
+    settings_rule = tx.keeps_rule("only a steward changes the settings", settings_by_steward)
+    proved require settings_rule
 
-    limits_kept = materials.all_changes(before.materials, (_, _, _) => by_steward)
-    tx.guard_rule("only a steward changes a material", limits_kept)
+    limits_by_steward = materials.all_changes(before.materials, (_, _, _) => by_steward)
+    limits_rule = tx.keeps_rule("only a steward changes a material", limits_by_steward)
+    proved require limits_rule
 
-    allowances_kept = allowances.all_changes(before.allowances, (_, _, _) => by_steward)
-    tx.guard_rule("only a steward changes an allowance", allowances_kept)
+    allowances_by_steward = allowances.all_changes(before.allowances, (_, _, _) => by_steward)
+    allowances_rule = tx.keeps_rule("only a steward changes an allowance", allowances_by_steward)
+    proved require allowances_rule
 
-    plans_kept = plans.all_changes(before.plans, (id, _, now) => {
+    plans_are_fixed = plans.all_changes(before.plans, (id, _, now) => {
       if now is none { not after.has_open_job(id) } else { not before.jobs.has(id) }
     })
 
-    tx.guard_rule("an open job's plan never changes", plans_kept)
+    plans_rule = tx.keeps_rule("an open job's plan never changes", plans_are_fixed)
+    proved require plans_rule
 
-    quotes_kept = jobs.all_changes(before.jobs, (_, was, now) => keeps_quote(was, now))
-    tx.guard_rule("a job keeps its member and its quote", quotes_kept)
+    quotes_are_fixed = jobs.all_changes(before.jobs, (_, was, now) => keeps_quote(was, now))
+    quotes_rule = tx.keeps_rule("a job keeps its member and its quote", quotes_are_fixed)
+    proved require quotes_rule
 
     ordered_by_member = jobs.all_changes(before.jobs, (_, was, now) => {
       now?.owner == tx.user_id or not (becomes(was, now, :quoted) or becomes(was, now, :accepted))
     })
 
-    tx.guard_rule("only its member orders a job", ordered_by_member)
+    order_rule = tx.keeps_rule("only its member orders a job", ordered_by_member)
+    proved require order_rule
 
     within_limit = jobs.all_changes(before.jobs, (_, was, now) => {
       after.allows_power(now)
@@ -95,24 +101,29 @@ pub State is saved_state.Stored {
           or becomes(was, now, :running))
     })
 
-    tx.guard_rule("a job goes ahead only within its material's power limit", within_limit)
+    power_rule =
+      tx.keeps_rule("a job goes ahead only within its material's power limit", within_limit)
+    proved require power_rule
 
     may_report = by_steward or access.is_machine(tx.user_id)
-    reported =
+    reported_by_staff =
       jobs.all_changes(before.jobs, (_, was, now) => may_report or run_count(was) == run_count(now))
-    tx.guard_rule("only the machine or a steward ends a run", reported)
+    report_rule = tx.keeps_rule("only the machine or a steward ends a run", reported_by_staff)
+    proved require report_rule
 
     forgiven_by_steward = jobs.all_changes(before.jobs, (_, was, now) => {
       by_steward or forgiven_count(was) == forgiven_count(now)
     })
 
-    tx.guard_rule("only a steward forgives a run", forgiven_by_steward)
+    forgiveness_rule = tx.keeps_rule("only a steward forgives a run", forgiven_by_steward)
+    proved require forgiveness_rule
 
     holds_fit = jobs.all_changes(before.jobs, (_, was, now) => {
       held_by(now) <= held_by(was)
         or (now is some(row) and after.is_within_allowance(row.owner, tx.now))
     })
 
+    // This one is only checked, since a proof doesn't know what an index's totals add up.
     tx.guard_rule("time is held only if it fits the allowance", holds_fit)
 
     // A request may break a quota, and then gets 409 with its message.
@@ -134,8 +145,8 @@ pub State is saved_state.Stored {
   }
 }
 
-// The rest of this file is for the rules alone. It reads any member's job, and shares no code with
-// the routes' own checks.
+// The rest of this file is for the rules alone. It reads any member's job. It repeats the routes'
+// tests of power and allowance on purpose, so that one slip can't change both.
 
 fn job_in(row: Private<Job>?) -> Job? {
   stored = try row
