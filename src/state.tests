@@ -151,3 +151,13 @@ test "a member has at most 200 open jobs" {
     state => for i in 0..201 { state.submit("{i}", "ann", 9) },
   )
 }
+
+test "a member has at most 100,000 jobs" {
+  var before = with_quotes()
+  before.force("a", job => job.cancel())
+  canceled = before.jobs.get("a") else panic("the test made that job")
+  for i in 0..99_997 { before.jobs.put("{i}", canceled) }
+  expect is_allowed(before, "ann", state => state.submit("c", "ann", 9))
+  before.submit("c", "ann", 9)
+  expect not is_allowed(before, "ann", state => state.submit("d", "ann", 9))
+}
