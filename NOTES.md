@@ -21,3 +21,24 @@ SPEC.md leaves these open. Each has the answer that the service gives today.
    it.
 6. Only a steward forgives a run, only if a fault stopped it, and only once.
 7. No other member can see my jobs or spend my allowance.
+
+## Other rules
+- Part of a segment is charged by its share of the segment's length, rounded down. The travel to a
+  segment is charged once any of it is cut. Going back to where a job stopped is free.
+- A run that stops short of an earlier one is free, and the job keeps the further place.
+- A report may be up to 0.01 mm past the end of its segment. One that's off the path gets 422, and the
+  run goes on. A different report of a run that has ended gets 409.
+- Ends within 0.01 mm of each other are joined. A segment under 0.0005 mm long gets 400.
+- A quote doesn't expire, and keeps its price when the settings change.
+- A stopped job keeps holding the rest of its quote until it's finished or canceled. Holds carry into
+  the next month, and unused allowance doesn't.
+- Lowering an allowance doesn't undo a job that has been accepted.
+- A material with no limit is refused. A lowered limit doesn't stop a run that has begun. It applies
+  to every layer of a job that resumes, even those that are already cut.
+- A job's drawing is deleted once it's finished or canceled. Its quote and runs are kept.
+- Any steward can appoint another, and only the head steward can dismiss one. A steward may set their
+  own allowance and forgive their own runs, and a forgiven run shows who forgave it.
+- Accounts can't be deleted, since their charges are the workshop's records.
+- A job may have 100 layers, 100 passes in a layer and 50,000 segments, in 8 MiB of JSON. Coordinates
+  and radii go up to 10 m, and speeds from 0.1 to 10,000 mm/s. The bed's size isn't checked.
+- A member may have 200 open jobs with 250,000 segments between them, and 100,000 jobs in all.

@@ -1,4 +1,105 @@
 # Laser Minutes Meter
 
 An HTTP service that prices laser cutter jobs from their cutting paths, and charges members for
-machine time and tube wear against a monthly allowance.
+machine time and tube wear against a monthly allowance. A member gets a quote and sees whether it
+fits. The machine reports where each run ended, and stewards can forgive a run that a fault stopped.
+
+## Running it
+
+    stet build
+    STEWARD_NAME=sam STEWARD_PASSWORD='a long password' tmp/main
+
+It listens on `HOST` and `PORT` (127.0.0.1:8080), and keeps its data in `DATA` (data/). The two
+`STEWARD_` settings create the head steward on the first start.
+
+## A job from start to finish
+
+    api() { curl -s -X "$2" "127.0.0.1:8080$3" -H "Authorization: Bearer $1" ${4:+--json} ${4:+"$4"}; echo; }
+    field() { python3 -c "import json, sys; print(json.load(sys.stdin)['$1'])"; }
+
+    # Ann joins. Sam enrolls her, allows a material, and makes a key for the machine.
+    joined=$(curl -s 127.0.0.1:8080/join --json '{"name":"ann","password":"another password"}')
+    ann=$(echo "$joined" | field token)
+    sam=$(curl -s 127.0.0.1:8080/login --json '{"name":"sam","password":"a long password"}' | field token)
+    api $sam PUT /members/$(echo "$joined" | field id)/allowance '{"monthly_minutes":120}'
+    api $sam PUT /materials/plywood-3mm '{"max_power":85}'
+    laser=$(api $sam POST /machine-keys '{"label":"laser","password":"a long password"}' | field key)
+
+    # Ann gets a quote for a half disk, and accepts it.
+    job=$(api $ann POST /jobs '{"name":"coaster","material":"plywood-3mm","layers":[
+      {"speed":15,"power":80,"passes":2,"segments":[
+        {"type":"line","from":[10,10],"to":[110,10]},
+        {"type":"arc","center":[60,10],"radius":50,"start_angle":0,"sweep":180}]}]}' | field id)
+    api $ann POST /jobs/$job/accept
+
+    # A fault stops the first run, Sam forgives it, and the second run finishes the job.
+    api $laser POST /jobs/$job/start
+    api $laser PUT /jobs/$job/runs/1 '{"outcome":"fault","at":{"layer":0,"pass":0,"segment":1,"along_mm":40}}'
+    api $sam POST /jobs/$job/runs/1/forgive
+    api $ann POST /jobs/$job/resume
+    api $laser POST /jobs/$job/start
+    api $laser PUT /jobs/$job/runs/2 '{"outcome":"finished"}'
+    api $ann GET /allowance
+
+## The API
+
+Lengths are in mm, speeds in mm/s and power in percent. Angles are in degrees, counterclockwise from
+the x axis. Charges are in milliseconds of laser time. An error is `{"error":CODE,"message":…}`. Lists
+of jobs and members take `?limit=` and `?from=`, which is the previous page's `next`.
+
+| Route | Who | What it does |
+|-|-|-|
+| `POST /join`, `/login`, `/logout` | anyone | Accounts, by `name` and `password` |
+| `GET /materials`, `/settings` | member | The power limits, and how the machine moves and wears |
+| `GET /allowance` | member | This month's allowance, and what's charged, held and available |
+| `POST /jobs` | member | A quote, with `fits_allowance`. It costs nothing |
+| `GET /jobs` | member | Their own jobs, newest first |
+| `GET /jobs/:id`, `/jobs/:id/layers` | its member, steward, machine | A job with its runs, and its drawing |
+| `POST /jobs/:id/accept` | its member | Holds the quote's time, and queues the job |
+| `POST /jobs/:id/resume` | its member | Queues a stopped job again |
+| `POST /jobs/:id/cancel` | its member, steward | Frees what's held, unless the job is running |
+| `GET /queue` | machine, steward | The accepted and running jobs |
+| `POST /jobs/:id/start` | machine | Begins run `current_run`, which cuts from `cut_from` |
+| `PUT /jobs/:id/runs/:number` | machine, steward | Reports `finished`, or `stopped` or `fault` with `at`. It's safe to repeat |
+| `GET /faults` | steward | The jobs that have a run which could be forgiven |
+| `POST /jobs/:id/runs/:number/forgive` | steward | Gives back that run's charge |
+| `PUT`, `DELETE /materials/:name` | steward | Sets a material's `max_power`, or withdraws it |
+| `PATCH /settings` | steward | Changes the settings for new quotes |
+| `GET /members` | steward | Every account |
+| `PUT /members/:id/allowance`, `/members/:id/role` | steward | Sets `monthly_minutes`, or `is_steward` |
+| `GET`, `POST /machine-keys`, `DELETE /machine-keys/:id` | steward | The machine's keys |
+
+In a position, `layer`, `pass` and `segment` count from 0, and `along_mm` has at most three decimal
+places. Runs count from 1.
+
+**The estimate.** The head starts at (0, 0), and cuts the segments in the order given. It speeds up and
+slows down at `acceleration`. It slows for corners, by Grbl's `corner_deviation`, and for tight arcs,
+and it stops at gaps and between passes. It crosses gaps at `travel_speed`. Wear is a share of the
+cutting time, which rises evenly from none at `wear_above_power` (60) to `wear_percent_at_full_power`
+(100). Set these to match your machine: the estimate hasn't been compared with a real one.
+
+## What's proved, and what isn't
+
+Proved for every input:
+- A job's runs never add up to more than its quote, and no route changes a quote.
+- A run is charged the cost of the path between the furthest point that was reached before it and
+  the furthest point after it. So no path is charged twice. Path that isn't cut adds nothing to that
+  cost, and the cost of the whole path is the quote.
+- No route quotes, accepts, resumes or starts a job whose highest power is over its material's limit
+  at that moment.
+- Only a job's own member accepts or resumes it. Only the machine or a steward ends a run, and only a
+  steward changes a limit, an allowance or a setting.
+- Only a steward forgives a run, only if it was reported as a fault, and only once. That takes exactly
+  the run's charge off the job.
+- A member's request can't read another member's stored job or drawing.
+
+These rely on the library's sign-in and storage, and on the machine's reports being true.
+
+Checked on every change, but not proved:
+- Time is held only if it fits the allowance, along with the month's charges and the other holds.
+- A run is charged by a meter that agrees with the job's quote and its earlier runs.
+
+Only tested:
+- The estimates of time and wear, against cases worked out by hand and generated paths.
+- Adding up a member's charges and holds for each month, against a plain model.
+- The routes' replies, requests that race, recovery from crashes and disk faults, and the largest job.
