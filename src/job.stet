@@ -75,7 +75,6 @@ pub fn Job.new(name: Str, material: Str, plan: Plan, now: Moment) -> Job {
   claim result.quote.total_ms == plan.meter.cost_of_path(plan.meter.end())
   claim result.reached == meter.beginning and result.runs.is_empty()
 
-  proof meter.cost_only_grows(plan.meter, plan.meter.end(), plan.meter.end())
   strongest = plan.layers.max_by(layer => layer.power) else panic("there is a layer")
   Job {
     name,

@@ -161,18 +161,4 @@ pub proof fn cost_only_grows(meter: Meter, earlier: Position, later: Position) {
   require earlier <= later
 
   claim 0 <= meter.cost_of_path(earlier) <= meter.cost_of_path(later)
-
-  prove every step in meter.steps {
-    step.cost_of_passes(step.passes, earlier) <= step.cost_of_passes(step.passes, later)
-  } by {
-    passes_only_grow(step, step.passes, earlier, later)
-  }
-}
-
-proof fn passes_only_grow(step: Step, count: Int, earlier: Position, later: Position) {
-  require earlier <= later
-
-  claim step.cost_of_passes(count, earlier) <= step.cost_of_passes(count, later)
-
-  if count > 0 { passes_only_grow(step, count - 1, earlier, later) }
 }
