@@ -56,6 +56,7 @@ fn report_end(
     viewer = access.writer_for(tx)
     var entry = access.entry_to(:report, state, viewer, id)
     if entry.job.current_run() == number {
+      // allow(slow-guard): checking the meter takes milliseconds for the largest job, once a run.
       entry.job.end_run(access.meter(state, viewer, id), report, tx.now)
       state.save(entry)
     } else if error.found(entry.job.ended_run(number)).report != report {
