@@ -98,6 +98,7 @@ fn Job.is_metered_by(self, job_meter: Meter) -> Bool {
 // What the member has paid.
 pub fn Job.charged_ms(self) -> Int {
   claim 0 <= result <= @quote.total_ms
+  claim result == @runs.sum(run => if run.forgiven_by is none { run.charge_ms } else { 0 })
 
   @runs.sum(run => run.paid_ms())
 }
@@ -105,6 +106,14 @@ pub fn Job.charged_ms(self) -> Int {
 // The time that's set aside from the member's allowance for this job.
 pub fn Job.held_ms(self) -> Int {
   claim result >= 0 and result + @charged_ms() <= @quote.total_ms
+
+  // From the day that it's accepted until it's over, a job holds all that it could still be
+  // charged.
+  claim if @status is :accepted | :running | :stopped {
+    result == @quote.total_ms - @runs.sum(run => run.charge_ms)
+  } else {
+    result == 0
+  }
 
   if @status.holds_time { @quote.total_ms - @metered_ms() } else { 0 }
 }
@@ -137,6 +146,7 @@ pub fn Job.ended_run(self, number: Int) -> Run? {
 
 pub fn Job.start(edit self) {
   claim succeeds == (old @status is :accepted)
+  claim if succeeds { @status is :running }
 
   if @status is not :accepted { fail @wrong_status() }
   @status = :running
@@ -145,6 +155,12 @@ pub fn Job.start(edit self) {
 // Ends the current run, and charges it for the path that no earlier run had completed.
 pub fn Job.end_run(edit self, job_meter: Meter, report: Report, now: Moment) {
   require @is_metered_by(job_meter)
+
+  claim succeeds
+    == (old @status is :running and match report {
+      :finished => true
+      :stopped(stop) | :fault(stop) => job_meter.is_on_path(stop.at)
+    })
 
   claim @runs.sum(run => run.charge_ms) == job_meter.cost_of_path(@reached)
   claim if fails { identical(self, old self) }
@@ -162,7 +178,14 @@ pub fn Job.end_run(edit self, job_meter: Meter, report: Report, now: Moment) {
         == job_meter.cost_of_path(@reached) - job_meter.cost_of_path(old @reached)
   }
 
-  claim if old @status is :running and report is :finished { succeeds }
+  // The run is recorded as it was reported, and only a finished job stops holding time.
+  claim if succeeds {
+    @runs.last() is some(run)
+      and run.report == report
+      and run.ended_at == now
+      and run.forgiven_by is none
+      and (if report is :finished { @status is :finished } else { @status is :stopped })
+  }
 
   if @status is not :running { fail @wrong_status() }
   at = report.position(job_meter)
@@ -190,6 +213,7 @@ fn Report.position(self, job_meter: Meter) -> Position {
 // Puts a stopped job back in the queue. Its time is still held, so it always fits.
 pub fn Job.resume(edit self) {
   claim succeeds == (old @status is :stopped)
+  claim if succeeds { @status is :accepted }
 
   if @status is not :stopped { fail @wrong_status() }
   @status = :accepted
@@ -219,7 +243,8 @@ pub fn Job.forgive(edit self, number: Int, steward: Str) {
 
 // A running job can't be canceled, since its run still has to be charged.
 pub fn Job.cancel(edit self) {
-  claim if succeeds { @held_ms() == 0 }
+  claim succeeds == (old @status is :quoted | :accepted | :stopped)
+  claim if succeeds { @status is :canceled and @held_ms() == 0 }
 
   if not @status.is_open or @status is :running { fail @wrong_status() }
   @status = :canceled

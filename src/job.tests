@@ -72,3 +72,27 @@ test "a job is canceled only once it has stopped, and what it has cut is still c
   expect job.charged_ms() == 4002 and job.held_ms() == 0
   expect job.resume() fails error.Error { status: 409, .. }
 }
+
+test "only a running job's run can end" {
+  var job = Job("strip", "plywood", strip(), Moment.epoch())
+  report: Report = each(:finished, :stopped(stop_at(0, 40)), :fault(stop_at(0, 40)))
+  expect job.report(report) fails error.Error { status: 409, .. }
+  job.accept(20_493)
+  expect job.report(report) fails error.Error { status: 409, .. }
+  job.start()
+  job.report(report)
+  expect job.report(report) fails error.Error { status: 409, .. }
+  expect job.runs.size == 1
+}
+
+test "a month ends at midnight in UTC" {
+  (moment, month) = each(
+    ("2027-03-31T23:59:59.999Z", "2027-03"),
+    ("2027-04-01T00:00:00Z", "2027-04"),
+    ("2027-12-31T19:00:00-05:00", "2028-01"),
+    ("2028-02-29T23:59:59Z", "2028-02"),
+    ("9999-12-31T23:59:59Z", "9999-12"),
+  )
+
+  expect "{month_of(time.parse(moment) else panic("that's a time"))}" == month
+}
