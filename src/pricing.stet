@@ -1,7 +1,7 @@
 // Turns a drawing into a meter, by timing its path and adding the tube's wear.
 import json { Json }
-import ./drawing { Layer, Power, Speed, Vector }
-import ./meter { Meter, Microns, Step, StepCost }
+import ./drawing { Layer, Power, Segment, Speed, Vector }
+import ./meter { Meter, Microns, Position, Step, StepCost }
 import ./motion { Acceleration, Deviation, Motion }
 
 pub type WearThreshold = Int where 0 <= it <= 99
@@ -27,8 +27,14 @@ const shortest_segment = 0.0005  // in mm. This rounds to one micron.
 const home = Vector { x: 0.0, y: 0.0 }
 
 pub fn meter_for(settings: Settings, layers: [Layer]) -> Meter {
+  claim if succeeds { follows(result, layers) }
+  claim fails == (any layer in layers { has_dot(layer) })
+
   var steps = List<Step>(), head = home
   for index, layer in layers {
+    invariant are_steps_of(steps, layers[..index])
+    invariant every earlier in layers[..index] { not has_dot(earlier) }
+
     last = layer.segments.last() else continue
     steps.append(steps_of_layer(settings, index, layer, head))
     head = last.end().place
@@ -39,6 +45,9 @@ pub fn meter_for(settings: Settings, layers: [Layer]) -> Meter {
 
 // `head` is where the previous layer ended.
 fn steps_of_layer(settings: Settings, index: Size, layer: Layer, head: Vector) -> List<Step> {
+  claim if succeeds { are_steps_of_layer(result, index, layer) }
+  claim fails == has_dot(layer)
+
   segments = layer.segments
   if segments.find_where(segment => segment.length() < shortest_segment) is some(segment) {
     fail NoLength { layer: index, segment }
@@ -47,6 +56,9 @@ fn steps_of_layer(settings: Settings, index: Size, layer: Layer, head: Vector) -
   motion = settings.motion()
   var steps = List<Step>(), travel = Rounder {}, cutting = Rounder {}, wear = Rounder {}
   for i, seconds in motion.cut_seconds(segments, layer.speed) {
+    invariant steps.size == i
+    invariant every done in 0..i { is_step_of(steps[done], index, layer, done) }
+
     start = segments[i].start().place
 
     // On a later pass, the first segment follows the last.
@@ -99,4 +111,79 @@ fn Rounder.next(edit self, seconds: F64) -> Int {
 
 fn thousandths(amount: F64) -> Int {
   (amount * 1000.0).round().to_int() else panic("a drawing's ranges keep its times finite")
+}
+
+// What it means for a meter to be a drawing's. It says nothing about the steps' costs.
+
+// The steps are the drawing's segments, each once, in the order that they're cut.
+pub spec fn follows(meter: Meter, layers: [Layer]) -> Bool {
+  meter.layer_count == layers.size and are_steps_of(meter.steps, layers)
+}
+
+spec fn are_steps_of(steps: [Step], layers: [Layer]) -> Bool {
+  layer = layers.last() else return steps.size == 0
+  start = steps.size - layer.segments.size
+  start >= 0
+    and are_steps_of(steps[..start], layers[..layers.size - 1])
+    and are_steps_of_layer(steps[start..], layers.size - 1, layer)
+}
+
+spec fn are_steps_of_layer(steps: [Step], index: Int, layer: Layer) -> Bool {
+  steps.size == layer.segments.size
+    and every i in 0..steps.size { is_step_of(steps[i], index, layer, i) }
+}
+
+spec fn is_step_of(step: Step, index: Int, layer: Layer, segment: Int) -> Bool {
+  step.layer == index
+    and step.segment == segment
+    and step.passes == layer.passes
+    and 0 <= segment < layer.segments.size
+    and microns_in(layer.segments[segment]) == step.length
+}
+
+spec fn microns_in(segment: Segment) -> Int? { (segment.length() * 1000.0).round().to_int() }
+
+spec fn has_dot(layer: Layer) -> Bool {
+  any segment in layer.segments { segment.length() < 0.0005 }
+}
+
+// A report may name any pass and segment of the drawing, and be up to 0.01 mm past the segment's
+// end.
+spec fn is_in_drawing(layers: [Layer], at: Position) -> Bool {
+  layers.get(at.layer) is some(layer)
+    and at.pass < layer.passes
+    and layer.segments.get(at.segment) is some(segment)
+    and microns_in(segment) is some(length)
+    and at.along_mm.units <= length + 10
+}
+
+pub proof fn path_is_the_drawing(meter: Meter, layers: [Layer], at: Position) {
+  require follows(meter, layers)
+
+  claim meter.is_on_path(at) == is_in_drawing(layers, at)
+
+  some_step_has(meter.steps, layers, at)
+}
+
+spec fn is_in_step(step: Step, at: Position) -> Bool {
+  step.layer == at.layer
+    and step.segment == at.segment
+    and at.pass < step.passes
+    and at.along_mm.units <= step.length + 10
+}
+
+proof fn some_step_has(steps: [Step], layers: [Layer], at: Position) {
+  require are_steps_of(steps, layers)
+
+  claim (any step in steps { is_in_step(step, at) }) == is_in_drawing(layers, at)
+
+  if layers.last() is some(layer) {
+    spec start = steps.size - layer.segments.size
+    some_step_has(steps[..start], layers[..layers.size - 1], at)
+    prove steps == steps[..start] + steps[start..]
+    if at.layer == layers.size - 1 and at.segment < layer.segments.size {
+      prove is_step_of(steps[start..][at.segment], layers.size - 1, layer, at.segment)
+      prove is_in_step(steps[start + at.segment], at) == is_in_drawing(layers, at)
+    }
+  }
 }
