@@ -56,3 +56,60 @@ test "any drawing is priced or refused" (any_settings: Settings, layers: List<La
   meter = meter_for(any_settings, layers) catch NoLength(_) { return }
   expect meter.steps.size == layers.sum(each_layer => each_layer.segments.size)
 }
+
+// Shapes on a small grid, so that ends often meet.
+type Grid = Int where 0 <= it <= 3
+type Turn = Int where -4 <= it <= 4 and it != 0  // in quarters
+type Shape = line(Grid, Grid, Grid, Grid) | arc(Grid, Grid, Turn, Turn)
+type Shapes = List<Shape> where 1 <= it.size <= 6
+type FewPasses = Int where 1 <= it <= 4
+type Sketch { speed: Speed, power: Power, passes: FewPasses, shapes: Shapes }
+
+fn Sketch.layer(self) -> Layer {
+  segments = @shapes.map(shape => match shape {
+    :line(x1, y1, x2, y2) => line(F64(x1 * 10), F64(y1 * 10), F64(x2 * 10), F64(y2 * 10))
+    :arc(x, y, start, sweep) =>
+      arc(F64(x * 10), F64(y * 10), 10.0, F64(start * 90), F64(sweep * 90))
+  })
+
+  Layer {
+    speed: @speed,
+    power: @power,
+    passes: @passes,
+    segments: segments.filter(segment => segment.length() > 0.0),
+  }
+}
+
+// This follows the head through every pass, with no steps and no rounding. It shares only the
+// times of single moves with the code, and motion.tests has those.
+test "the cost at each segment's end is the time that it takes to get there, with its wear" (
+  given: Settings,
+  sketches: List<Sketch>,
+) {
+  layers = sketches.map(sketch => sketch.layer())
+  meter = meter_for(given, layers)
+  motion = Motion {
+    travel_speed: given.travel_speed,
+    acceleration: given.acceleration,
+    corner_deviation: given.corner_deviation,
+  }
+
+  var head = Vector { x: 0.0, y: 0.0 }, seconds = 0.0, rounding_ms = 0.0
+  for index, each_layer in layers {
+    above = F64(max(each_layer.power - given.wear_above_power, 0))
+    wear = F64(given.wear_percent_at_full_power) / 100.0 * above / F64(100 - given.wear_above_power)
+    for pass in 0..each_layer.passes {
+      // A pass rounds its cutting, wear and travel, and the first one also swaps a rounded move.
+      rounding_ms += if pass == 0 { 2.5 } else { 1.5 }
+      for i, cutting in motion.cut_seconds(each_layer.segments, each_layer.speed) {
+        segment = each_layer.segments[i]
+        seconds += motion.travel_seconds(head, segment.start().place) + cutting * (1.0 + wear)
+        head = segment.end().place
+        done = Position { layer: index, pass, segment: i + 1, along_mm: 0 }
+        expect (F64(meter.cost_to(done)) - seconds * 1000.0).abs() <= rounding_ms
+      }
+    }
+  }
+
+  expect (F64(meter.quote().total_ms) - seconds * 1000.0).abs() <= rounding_ms
+}
