@@ -229,6 +229,14 @@ pub fn Job.forgive(edit self, number: Int, steward: Str) {
     @charged_ms() == (old self).charged_ms() - @runs[number - 1].charge_ms
   }
 
+  // It changes nothing but who forgave that run.
+  claim if succeeds {
+    @runs == (old @runs).with_item_at(number - 1, Run {
+      ..(old @runs)[number - 1],
+      forgiven_by: steward,
+    })
+  }
+
   run = error.found(@ended_run(number))
   if run.report is not :fault(_) {
     fail error.conflict("That run wasn't stopped by a fault.", code: "not_a_fault")

@@ -22,6 +22,22 @@ fn becomes(was: Private<Job>?, now: Private<Job>?, status: Status) -> Bool {
   job_in(now)?.status == status and job_in(was)?.status != status
 }
 
+table may_move(from: Status, to: Status) -> Bool {
+  :quoted or :stopped | :accepted or :canceled => true
+  :accepted           | :running or :canceled  => true
+  :running            | :stopped or :finished  => true
+  _                   | _                      => false
+}
+
+// A job begins as a quote. It gains a run when it stops running, and at no other time.
+fn takes_one_step(was: Private<Job>?, now: Private<Job>?) -> Bool {
+  later = job_in(now) else return true
+  earlier = job_in(was) else return later.status is :quoted and later.runs.is_empty()
+  new_runs = if earlier.status is :running and later.status is not :running { 1 } else { 0 }
+  (later.status == earlier.status or may_move(earlier.status, later.status))
+    and later.runs.size == earlier.runs.size + new_runs
+}
+
 fn State.allows_power(self, row: Private<Job>?) -> Bool {
   job = job_in(row) else return false
   @materials.get(job.material) is some(material) and job.power <= material.max_power
@@ -29,9 +45,38 @@ fn State.allows_power(self, row: Private<Job>?) -> Bool {
 
 fn run_count(row: Private<Job>?) -> Int { job_in(row)?.runs.size else 0 }
 
-fn forgiven_count(row: Private<Job>?) -> Int {
-  job = job_in(row) else return 0
-  job.runs.count(run => run.forgiven_by is not none)
+// An ended run stays as it was, apart from being forgiven.
+fn keeps_its_past(was: Private<Job>?, now: Private<Job>?) -> Bool {
+  earlier = job_in(was) else return true
+  later = job_in(now) else return false
+  earlier.reached <= later.reached and begins_with(later.runs, earlier.runs)
+}
+
+fn begins_with(runs: [Run], earlier: [Run]) -> Bool {
+  claim if runs == earlier { result }
+
+  earlier.size <= runs.size and every i, run in earlier { is_same_run(run, runs[i]) }
+}
+
+fn is_same_run(was: Run, now: Run) -> Bool {
+  // A new field won't compile until it's listed here.
+  Run { report, ended_at, charge_ms, forgiven_by: _ } = now
+  was.report == report and was.ended_at == ended_at and was.charge_ms == charge_ms
+}
+
+// A run's `forgiven_by` changes only from none, to the steward who is making the change.
+fn is_forgiven_by_right(
+  was: Private<Job>?,
+  now: Private<Job>?,
+  by_steward: Bool,
+  user_id: Str,
+) -> Bool {
+  later = job_in(now) else return true
+  earlier = job_in(was)
+  every i, run in later.runs {
+    forgiver = earlier?.runs.get(i)?.forgiven_by
+    run.forgiven_by == forgiver or (by_steward and forgiver is none and run.forgiven_by == user_id)
+  }
 }
 
 fn held_by(row: Private<Job>?) -> Int { job_in(row)?.held_ms() else 0 }

@@ -7,7 +7,7 @@ import server/saved_state { Tx }
 import server/store
 import ./access
 import ./drawing { Power }
-import ./job { Job, month_of, Plan, Status }
+import ./job { Job, month_of, Plan, Run, Status }
 import ./pricing { Settings }
 
 pub data Material { max_power: Power }
@@ -96,6 +96,25 @@ pub State is saved_state.Stored {
     order_rule = tx.keeps_rule("only its member orders a job", ordered_by_member)
     proved require order_rule
 
+    is_by_machine = access.is_machine(tx.user_id)
+    started_by_machine = jobs.all_changes(
+      before.jobs,
+      (_, was, now) => is_by_machine or not becomes(was, now, :running),
+    )
+    start_rule = tx.keeps_rule("only the machine starts a job", started_by_machine)
+    proved require start_rule
+
+    canceled_by_right = jobs.all_changes(before.jobs, (_, was, now) => {
+      by_steward or now?.owner == tx.user_id or not becomes(was, now, :canceled)
+    })
+
+    cancel_rule = tx.keeps_rule("only its member or a steward cancels a job", canceled_by_right)
+    proved require cancel_rule
+
+    in_order = jobs.all_changes(before.jobs, (_, was, now) => takes_one_step(was, now))
+    status_rule = tx.keeps_rule("a job is accepted, started and charged in that order", in_order)
+    proved require status_rule
+
     within_limit = jobs.all_changes(before.jobs, (_, was, now) => {
       after.allows_power(now)
         or not (becomes(was, now, :quoted)
@@ -107,17 +126,22 @@ pub State is saved_state.Stored {
       tx.keeps_rule("a job goes ahead only within its material's power limit", within_limit)
     proved require power_rule
 
-    may_report = by_steward or access.is_machine(tx.user_id)
+    may_report = by_steward or is_by_machine
     reported_by_staff =
       jobs.all_changes(before.jobs, (_, was, now) => may_report or run_count(was) == run_count(now))
     report_rule = tx.keeps_rule("only the machine or a steward ends a run", reported_by_staff)
     proved require report_rule
 
+    past_is_fixed = jobs.all_changes(before.jobs, (_, was, now) => keeps_its_past(was, now))
+    past_rule = tx.keeps_rule("a job keeps its runs, and never goes back", past_is_fixed)
+    proved require past_rule
+
     forgiven_by_steward = jobs.all_changes(before.jobs, (_, was, now) => {
-      by_steward or forgiven_count(was) == forgiven_count(now)
+      is_forgiven_by_right(was, now, by_steward, tx.user_id)
     })
 
-    forgiveness_rule = tx.keeps_rule("only a steward forgives a run", forgiven_by_steward)
+    forgiveness_rule =
+      tx.keeps_rule("only a steward forgives a run, once and for good", forgiven_by_steward)
     proved require forgiveness_rule
 
     holds_fit = jobs.all_changes(before.jobs, (_, was, now) => {

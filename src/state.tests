@@ -7,13 +7,17 @@ import ./job { Report, Stop }
 import ./meter
 import ./shapes { line }
 
-// Returns whether the rules let `user_id` make this edit. Sam is the only steward.
-fn is_allowed(before: State, user_id: Str, make_edit: fn(edit State)) -> Bool {
+// Returns the first rule that refuses this edit by `user_id`. Sam is the only steward.
+fn broken_rule(before: State, user_id: Str, make_edit: fn(edit State)) -> Text? {
   role = if user_id == "sam" { access.steward_role } else { 0 }
   var after = copy before, tx = saved_state.fake_tx(user_id, Moment.epoch(), role)
   make_edit(edit after)
   saved_state.run_rules(before, after, edit tx)
-  tx.broken_rule is none
+  tx.broken_rule.map(rule => "{rule.text()}")
+}
+
+fn is_allowed(before: State, user_id: Str, make_edit: fn(edit State)) -> Bool {
+  broken_rule(before, user_id, make_edit) is none
 }
 
 fn workshop() -> State {
@@ -113,34 +117,97 @@ test "a job isn't started once its limit has been lowered" {
   expect not is_allowed(before, "key:1", state => state.force("a", job => job.start()))
 }
 
-fn State.run(edit self, id: Str, report: Report) {
+fn State.start(edit self, id: Str) { @force(id, job => job.start()) }
+
+fn State.end_run(edit self, id: Str, report: Report) {
   plan = plan_at(80)
-  @force(id, running => {
-    running.start()
-    running.end_run(plan.meter, report, Moment.epoch())
-  })
+  @force(id, job => job.end_run(plan.meter, report, Moment.epoch()))
+}
+
+fn stop_at(along_mm: meter.Along) -> Stop {
+  Stop { at: meter.Position { ..meter.beginning, along_mm } }
+}
+
+fn with_a_running() -> State {
+  var state = with_quotes()
+  state.accept("a")
+  state.start("a")
+  state
+}
+
+fn with_a_ended(report: Report) -> State {
+  var state = with_a_running()
+  state.end_run("a", report)
+  state
+}
+
+// Puts in the job "a" from another history, which is how to make a change that Job's methods don't.
+fn State.take_job_from(edit self, other: State) {
+  @jobs.put("a", other.jobs.get("a") else panic("the test made that job"))
+}
+
+test "only the machine starts a job" {
+  var before = with_quotes()
+  before.accept("a")
+  expect is_allowed(before, "key:1", state => state.start("a"))
+  expect not is_allowed(before, each("ann", "sam"), state => state.start("a"))
+}
+
+test "only its member or a steward cancels a job" {
+  (user_id, may) = each(("ann", true), ("sam", true), ("bo", false), ("key:1", false))
+  expect is_allowed(with_quotes(), user_id, state => state.force("a", job => job.cancel())) == may
+}
+
+test "a job isn't started or charged unless its member has accepted it" {
+  rule = "a job is accepted, started and charged in that order"
+  other = if each(true, false) { with_a_running() } else { with_a_ended(:stopped(stop_at(40))) }
+  expect broken_rule(with_quotes(), "key:1", state => state.take_job_from(other)) == rule
+  expect broken_rule(workshop(), "key:1", state => state.take_job_from(other)) == rule
+}
+
+test "a running job isn't canceled or queued again without a run to charge" {
+  var other = with_quotes()
+  other.accept("a")
+  if each(true, false) { other.force("a", job => job.cancel()) }
+  expect broken_rule(with_a_running(), "ann", state => state.take_job_from(other))
+    == "a job is accepted, started and charged in that order"
+}
+
+test "an ended run stays as it was" {
+  other = with_a_ended(each(:stopped(stop_at(39)), :stopped(stop_at(41)), :fault(stop_at(40))))
+  before = with_a_ended(:stopped(stop_at(40)))
+  expect broken_rule(before, "sam", state => state.take_job_from(other))
+    == "a job keeps its runs, and never goes back"
 }
 
 test "only the machine or a steward ends a run, and its charge counts against the allowance" {
-  var before = with_quotes()
-  before.accept("a")
-  expect is_allowed(before, each("key:1", "sam"), state => state.run("a", :finished))
-  expect not is_allowed(before, "ann", state => state.run("a", :finished))
+  var before = with_a_running()
+  expect is_allowed(before, each("key:1", "sam"), state => state.end_run("a", :finished))
+  expect not is_allowed(before, "ann", state => state.end_run("a", :finished))
 
-  before.run("a", :finished)
+  before.end_run("a", :finished)
   expect not is_allowed(before, "ann", state => state.accept("b"))
 }
 
 test "only a steward forgives a run" {
-  var before = with_quotes()
-  before.accept("a")
-  before.run("a", :fault(Stop { at: meter.beginning }))
+  before = with_a_ended(:fault(stop_at(0)))
   expect is_allowed(before, "sam", state => state.force("a", job => job.forgive(1, "sam")))
   expect not is_allowed(
     before,
     each("ann", "key:1"),
     state => state.force("a", job => job.forgive(1, "sam")),
   )
+}
+
+test "a run is forgiven in the steward's own name, and that's never undone" {
+  rule = "only a steward forgives a run, once and for good"
+  unforgiven = with_a_ended(:fault(stop_at(40)))
+  var by_kim = copy unforgiven, by_sam = copy unforgiven
+  by_kim.force("a", job => job.forgive(1, "kim"))
+  by_sam.force("a", job => job.forgive(1, "sam"))
+  expect broken_rule(unforgiven, "sam", state => state.take_job_from(by_kim)) == rule
+  expect broken_rule(by_kim, "sam", state => state.take_job_from(by_sam)) == rule
+  expect broken_rule(by_sam, "sam", state => state.take_job_from(unforgiven)) == rule
 }
 
 test "a member has at most 200 open jobs" {
