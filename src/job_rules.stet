@@ -7,6 +7,8 @@ fn job_in(row: Private<Job>?) -> Job? {
   stored.read(private_rows.read_as(stored.owner))
 }
 
+fn plan_in(stored: Private<Plan>) -> read Plan? { stored.read(private_rows.read_as(stored.owner)) }
+
 fn State.has_open_job(self, id: Str) -> Bool { job_in(@jobs.get(id))?.status.is_open == true }
 
 fn keeps_quote(was: Private<Job>?, now: Private<Job>?) -> Bool {
@@ -38,6 +40,23 @@ fn takes_one_step(was: Private<Job>?, now: Private<Job>?) -> Bool {
     and later.runs.size == earlier.runs.size + new_runs
 }
 
+fn State.is_quoted_from_plan(self, id: Str, row: Private<Job>?) -> Bool {
+  job = job_in(row) else return true
+  matches = @plans.read(id, stored => {
+    row?.owner == stored.owner and plan_in(stored) is some(plan) and is_quoted_from(job, plan)
+  })
+
+  matches == true
+}
+
+fn is_quoted_from(job: Job, plan: Plan) -> Bool {
+  plan.layers.all(layer => layer.power <= job.power)
+    and plan.layers.any(layer => layer.power == job.power)
+    and job.quote == plan.meter.quote()
+    and job.segment_count == plan.meter.steps.size
+    and job.reached == meter.beginning
+}
+
 fn State.allows_power(self, row: Private<Job>?) -> Bool {
   job = job_in(row) else return false
   @materials.get(job.material) is some(material) and job.power <= material.max_power
@@ -62,6 +81,34 @@ fn is_same_run(was: Run, now: Run) -> Bool {
   // A new field won't compile until it's listed here.
   Run { report, ended_at, charge_ms, forgiven_by: _ } = now
   was.report == report and was.ended_at == ended_at and was.charge_ms == charge_ms
+}
+
+// A job moves along its path only with a new run. That run is dated now, and is charged by the
+// meter that was saved with the quote.
+fn State.charges_new_path(
+  self,
+  id: Str,
+  was: Private<Job>?,
+  now: Private<Job>?,
+  moment: Moment,
+) -> Bool {
+  earlier = job_in(was) else return true
+  later = job_in(now) else return true
+  run = later.runs.get(earlier.runs.size) else return later.reached == earlier.reached
+  matches = @plans.read(id, stored => {
+    plan_in(stored) is some(plan) and is_metered(run, plan.meter, earlier.reached, later.reached)
+  })
+
+  matches == true and run.ended_at == moment
+}
+
+fn is_metered(run: Run, job_meter: Meter, from: Position, to: Position) -> Bool {
+  reported = match run.report {
+    :finished => job_meter.end()
+    :stopped(stop) | :fault(stop) => stop.at
+  }
+
+  to == max(from, reported) and run.charge_ms == job_meter.cost_to(to) - job_meter.cost_to(from)
 }
 
 // A run's `forgiven_by` changes only from none, to the steward who is making the change.

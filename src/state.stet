@@ -8,6 +8,7 @@ import server/store
 import ./access
 import ./drawing { Power }
 import ./job { Job, month_of, Plan, Run, Status }
+import ./meter { Meter, Position }
 import ./pricing { Settings }
 
 pub data Material { max_power: Power }
@@ -115,6 +116,13 @@ pub State is saved_state.Stored {
     status_rule = tx.keeps_rule("a job is accepted, started and charged in that order", in_order)
     proved require status_rule
 
+    quoted_from_plan = jobs.all_changes(before.jobs, (id, was, now) => {
+      was is not none or after.is_quoted_from_plan(id, now)
+    })
+
+    drawing_rule = tx.keeps_rule("a job has its drawing's power and quote", quoted_from_plan)
+    proved require drawing_rule
+
     within_limit = jobs.all_changes(before.jobs, (_, was, now) => {
       after.allows_power(now)
         or not (becomes(was, now, :quoted)
@@ -135,6 +143,13 @@ pub State is saved_state.Stored {
     past_is_fixed = jobs.all_changes(before.jobs, (_, was, now) => keeps_its_past(was, now))
     past_rule = tx.keeps_rule("a job keeps its runs, and never goes back", past_is_fixed)
     proved require past_rule
+
+    charged_by_meter = jobs.all_changes(before.jobs, (id, was, now) => {
+      before.charges_new_path(id, was, now, tx.now)
+    })
+
+    charge_rule = tx.keeps_rule("a run is charged for just its new path", charged_by_meter)
+    proved require charge_rule
 
     forgiven_by_steward = jobs.all_changes(before.jobs, (_, was, now) => {
       is_forgiven_by_right(was, now, by_steward, tx.user_id)

@@ -84,6 +84,26 @@ test "an open job's plan never changes" {
   expect not is_allowed(before, "ann", state => state.plans.remove("a"))
 }
 
+test "a job is saved with the drawing that its power and quote came from" {
+  rule = "a job has its drawing's power and quote"
+  quoted = plan_at(50)
+  (member, plan) = each(
+    ("ann", Plan { ..quoted, layers: plan_at(51).layers }),
+    ("ann", Plan { ..quoted, layers: plan_at(49).layers }),
+    ("ann", Plan { ..quoted, layers: quoted.layers + plan_at(100).layers }),
+    ("ann", Plan { ..quoted, meter: plan_at(80).meter }),
+    ("bo", quoted),
+  )
+
+  expect rule == broken_rule(workshop(), "ann", state => {
+    state.submit("a", "ann", 50)
+    state.plans.put("a", Private(member, plan))
+  })
+
+  job = Private("ann", Job("strip", "plywood", quoted, Moment.epoch()))
+  expect broken_rule(workshop(), "ann", state => state.jobs.put("a", job)) == rule
+}
+
 test "a job keeps its member and its quote" {
   (member, power) = each(("bo", 80), ("ann", 70))
   other = Private(member, Job("strip", "plywood", plan_at(power), Moment.epoch()))
@@ -187,6 +207,20 @@ test "only the machine or a steward ends a run, and its charge counts against th
 
   before.end_run("a", :finished)
   expect not is_allowed(before, "ann", state => state.accept("b"))
+}
+
+test "a run is charged by the job's own meter, at the time that it ends" {
+  rule = "a run is charged for just its new path"
+  report: Report = :stopped(stop_at(40))
+  expect is_allowed(with_a_running(), "key:1", state => state.end_run("a", report))
+
+  // This meter has the same total, but runs through the line twice as fast.
+  own = plan_at(80).meter
+  hasty = Meter { ..own, steps: [meter.Step { ..own.steps[0], length: 50_000 }] }
+  (used, moment) = each((hasty, Moment.epoch()), (own, Moment.epoch() - 1ms))
+  expect rule == broken_rule(with_a_running(), "key:1", state => {
+    state.force("a", job => job.end_run(used, report, moment))
+  })
 }
 
 test "only a steward forgives a run" {
