@@ -74,7 +74,9 @@ pub fn Job.new(name: Str, material: Str, plan: Plan, now: Moment) -> Job {
   claim any layer in plan.layers { layer.power == result.power }
   claim result.quote.total_ms == plan.meter.cost_of_path(plan.meter.end())
   claim result.reached == meter.beginning and result.runs.is_empty()
+  claim plan.meter.cost_of_path(result.reached) == 0
 
+  proof meter.nothing_cut_is_free(plan.meter)
   strongest = plan.layers.max_by(layer => layer.power) else panic("there is a layer")
   Job {
     name,

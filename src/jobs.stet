@@ -48,8 +48,9 @@ fn submit(caller: SignedIn<Text>, request: Request, new: NewJob) -> Response {
   }
 
   settings = database.state().settings
-  plan = request.compute(() => plan_for(settings, new.layers))
+  priced = request.compute(() => price(settings, new.layers))
   database.write(request, caller, (state, tx) => {
+    plan = priced.to_save()
     allowance = allowances.balance(state, tx.user_id, tx.now)
     job = Job(new.name, new.material, plan, tx.now)
     materials.check_power(state, job)
@@ -63,7 +64,20 @@ fn submit(caller: SignedIn<Text>, request: Request, new: NewJob) -> Response {
   })
 }
 
-fn plan_for(settings: Settings, layers: [Layer]) -> Plan {
+// This carries what's proved of a new plan into the change that saves it. The claim isn't on Plan,
+// which would then be measured again at each start, perhaps by a release that rounds differently.
+type Priced { plan: Plan }
+  claim pricing.follows(@plan.meter, @plan.layers)
+
+fn Priced.to_save(self) -> read Plan {
+  claim pricing.follows(result.meter, result.layers)
+
+  @plan
+}
+
+fn price(settings: Settings, layers: [Layer]) -> Priced {
+  claim if succeeds { identical(result.plan.layers, layers) }
+
   meter = pricing.meter_for(settings, layers) catch NoLength(dot) {
     fail error.new(
       400,
@@ -72,7 +86,7 @@ fn plan_for(settings: Settings, layers: [Layer]) -> Plan {
     )
   }
 
-  Plan { layers: copy layers, meter }
+  Priced { plan: Plan { layers: copy layers, meter } }
 }
 
 fn accept(caller: SignedIn<Text>, request: Request, id: Str) -> Response {

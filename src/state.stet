@@ -1,5 +1,5 @@
 // The stored data, and the rules that every change to it has to pass.
-part job_rules
+part job_rules, valid_state
 
 import time
 import server/private_rows { Private }
@@ -183,5 +183,11 @@ pub State is saved_state.Stored {
       jobs.count_by(it => it.member, tx.user_id) <= 100_000 or not is_adding,
       message: "You have too many jobs.",
     )
+
+    // These never run. They're about rows that a change doesn't edit, too.
+    if not tx.skips_proof {
+      proved require if before.is_valid() { after.is_valid() }
+      proved require if before.is_valid() { starts_only_safe_drawings(before, after) }
+    }
   }
 }

@@ -1,0 +1,36 @@
+// What's true of every stored job, however many changes it has been through. `State.rules` proves
+// that each change keeps it true.
+part of state
+
+spec fn State.is_valid(self) -> Bool {
+  every id: Text {
+    if job_in(@jobs.row(id)) is some(job) and job.status is not :finished | :canceled {
+      @plans.row(id) is some(stored) and plan_in(stored) is some(plan) and agrees_with(job, plan)
+    }
+  }
+}
+
+pub proof fn new_state_is_valid() { claim State {}.is_valid() }
+
+// The drawing is within the job's power, the meter follows the drawing, and the job's quote and
+// charges are the meter's.
+spec fn agrees_with(job: Job, plan: Plan) -> Bool {
+  (every layer in plan.layers { layer.power <= job.power })
+    and pricing.follows(plan.meter, plan.layers)
+    and job.quote.total_ms == plan.meter.cost_of_path(plan.meter.end())
+    and job.runs.sum(run => run.charge_ms) == plan.meter.cost_of_path(job.reached)
+}
+
+// The harm that the power limit is there to prevent: the machine never begins a drawing that has a
+// layer over its material's limit.
+spec fn starts_only_safe_drawings(before: State, after: State) -> Bool {
+  every id: Text {
+    if becomes(before.jobs.row(id), after.jobs.row(id), :running) {
+      job_in(after.jobs.row(id)) is some(job)
+        and after.materials.row(job.material) is some(material)
+        and after.plans.row(id) is some(stored)
+        and plan_in(stored) is some(plan)
+        and every layer in plan.layers { layer.power <= material.max_power }
+    }
+  }
+}
