@@ -26,11 +26,17 @@ pub data Balance is Json {
 // Charges belong to a month. Holds don't, so a job that waits past the end of one month takes its
 // time from the next.
 pub fn balance(state: State, member: Str, now: Moment) -> Balance {
+  claim succeeds == (state.allowances.row(member) is not none)
+  claim if succeeds and state.allowances.row(member) is some(allowed) {
+    taken_ms = state.total_charged(member, month_of(now)) + state.total_held(member)
+    result.available_ms == max(allowed.monthly_minutes * 60_000 - taken_ms, 0)
+  }
+
   allowance = state.allowances.get(member) else fail not_enrolled()
   allowance_ms = allowance.monthly_minutes * 60_000
   month = month_of(now)
-  charged_ms = state.jobs.sum_by(it => it.charged_ms, (member, month))
-  held_ms = state.jobs.sum_by(it => it.held_ms, member)
+  charged_ms = state.total_charged(member, month)
+  held_ms = state.total_held(member)
 
   // A steward may lower an allowance below what's already taken.
   available_ms = max(allowance_ms - charged_ms - held_ms, 0)

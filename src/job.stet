@@ -125,6 +125,7 @@ pub fn Job.fits(self, available_ms: Int) -> Bool { @quote.total_ms <= available_
 pub fn Job.accept(edit self, available_ms: Int) {
   claim succeeds == (old @status is :quoted and @quote.total_ms <= available_ms)
   claim if succeeds { @status is :accepted and @held_ms() == @quote.total_ms }
+  claim identical(self, Job { ..old self, status: @status })
 
   if @status is not :quoted { fail @wrong_status() }
   if not @fits(available_ms) {

@@ -111,7 +111,6 @@ fn is_metered(run: Run, job_meter: Meter, from: Position, to: Position) -> Bool 
   to == max(from, reported) and run.charge_ms == job_meter.cost_to(to) - job_meter.cost_to(from)
 }
 
-// A run's `forgiven_by` changes only from none, to the steward who is making the change.
 fn is_forgiven_by_right(
   was: Private<Job>?,
   now: Private<Job>?,
@@ -119,17 +118,56 @@ fn is_forgiven_by_right(
   user_id: Str,
 ) -> Bool {
   later = job_in(now) else return true
-  earlier = job_in(was)
-  every i, run in later.runs {
-    forgiver = earlier?.runs.get(i)?.forgiven_by
+  earlier = job_in(was) else return later.runs.all(run => run.forgiven_by is none)
+  forgives_only_as(earlier.runs, later.runs, by_steward, user_id)
+}
+
+// A run's `forgiven_by` changes only from none, to the steward who is making the change.
+fn forgives_only_as(earlier: [Run], later: [Run], by_steward: Bool, user_id: Str) -> Bool {
+  claim if later == earlier { result }
+
+  every i, run in later {
+    forgiver = earlier.get(i)?.forgiven_by
     run.forgiven_by == forgiver or (by_steward and forgiver is none and run.forgiven_by == user_id)
   }
 }
 
 fn held_by(row: Private<Job>?) -> Int { job_in(row)?.held_ms() else 0 }
 
-fn State.is_within_allowance(self, member: Str, now: Moment) -> Bool {
+// Returns whether a member's totals leave room for `more_ms` this month.
+fn State.has_room_for(self, member: Str, more_ms: Int, now: Moment) -> Bool {
   allowance = @allowances.get(member) else return false
-  charged_ms = @jobs.sum_by(it => it.charged_ms, (member, month_of(now)))
-  charged_ms + @jobs.sum_by(it => it.held_ms, member) <= allowance.monthly_minutes * 60_000
+  @total_charged(member, month_of(now)) + @total_held(member) + more_ms
+    <= allowance.monthly_minutes * 60_000
+}
+
+fn paid_in(month: time.YearMonth, row: Private<Job>) -> Int {
+  job = job_in(row) else return 0
+  job.runs.sum(run => {
+    if run.forgiven_by is none and month_of(run.ended_at) == month { run.charge_ms } else { 0 }
+  })
+}
+
+// These two return how much a change adds for one member, going by the jobs themselves.
+fn added_holds(before: State, after: State, member: Str) -> i128 {
+  after.jobs.total_change(before.jobs, row => if row.owner == member { held_by(row) } else { 0 })
+}
+
+fn added_charges(before: State, after: State, member: Str, month: time.YearMonth) -> i128 {
+  after.jobs.total_change(before.jobs, row => if row.owner == member {
+    paid_in(month, row)
+  } else {
+    0
+  })
+}
+
+// The totals that this job counts toward have moved by as much as their jobs have.
+fn totals_follow_jobs(before: State, after: State, row: Private<Job>?) -> Bool {
+  member = row?.owner else return true
+  job = job_in(row) else return true
+  after.total_held(member) == before.total_held(member) + added_holds(before, after, member)
+    and Set.of(job.runs.map(run => month_of(run.ended_at))).all(month => {
+      after.total_charged(member, month)
+        == before.total_charged(member, month) + added_charges(before, after, member, month)
+    })
 }

@@ -16,7 +16,8 @@ pub data Material { max_power: Power }
 pub type Minutes = Int where 0 <= it <= 1_000_000
 pub data Allowance { monthly_minutes: Minutes }
 
-// The totals are kept by the store, so they can't drift from the jobs that they add up.
+// The totals are kept by the store, and `State.rules` checks them against the jobs that they add
+// up.
 pub data JobIndexes {
   member: store.Index<Text>,
   open_segments: store.Index<Text>,                 // by member
@@ -51,6 +52,12 @@ pub type State {
 pub State is store.Tables
 
 pub const database = saved_state.Database<State>.new()
+
+pub fn State.total_held(self, member: Str) -> Size { @jobs.sum_by(it => it.held_ms, member) }
+
+pub fn State.total_charged(self, member: Str, month: time.YearMonth) -> Size {
+  @jobs.sum_by(it => it.charged_ms, (member, month))
+}
 
 // Saves a job that has changed. Its plan is large, and goes once there's nothing left to cut.
 pub fn State.save(edit self, entry: access.Entry) {
@@ -159,13 +166,25 @@ pub State is saved_state.Stored {
       tx.keeps_rule("only a steward forgives a run, once and for good", forgiven_by_steward)
     proved require forgiveness_rule
 
-    holds_fit = jobs.all_changes(before.jobs, (_, was, now) => {
-      held_by(now) <= held_by(was)
-        or (now is some(row) and after.is_within_allowance(row.owner, tx.now))
+    hold_fits = jobs.all_changes(before.jobs, (_, was, now) => {
+      more_ms = held_by(now) - held_by(was)
+      more_ms <= 0 or (now is some(row) and before.has_room_for(row.owner, more_ms, tx.now))
     })
 
-    // This one is only checked, since a proof doesn't know what an index's totals add up.
-    tx.guard_rule("time is held only if it fits the allowance", holds_fit)
+    hold_rule = tx.keeps_rule("time is held only if it fits the allowance", hold_fits)
+    proved require hold_rule
+
+    // The next two are only checked, since a proof doesn't know what an index's totals add up.
+    holds_fit = jobs.all_changes(before.jobs, (_, was, now) => {
+      held_by(now) <= held_by(was)
+        or (now is some(row) and after.has_room_for(row.owner, 0, tx.now))
+    })
+
+    tx.guard_rule("a change's holds fit the allowance together", holds_fit)
+
+    totals_follow =
+      jobs.all_changes(before.jobs, (_, _, now) => totals_follow_jobs(before, after, now))
+    tx.guard_rule("a member's totals add up their jobs", totals_follow)
 
     // A request may break a quota, and then gets 409 with its message.
     is_adding = jobs.size() > before.jobs.size()

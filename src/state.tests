@@ -1,5 +1,6 @@
 // These tests break each rule in `State.rules` on purpose. The routes never do, so nothing else
-// would notice if a rule were weakened or removed.
+// would notice if a rule were weakened or removed. The exception is the rule on a member's totals,
+// which only a slip in `JobIndexes` can break.
 
 import error
 import ./drawing { Layer }
@@ -126,7 +127,15 @@ test "a quote isn't accepted once its limit has been lowered" {
 test "time is held only if it fits the allowance" {
   var before = with_quotes()
   before.accept("a")
-  expect not is_allowed(before, "ann", state => state.accept("b"))
+  expect broken_rule(before, "ann", state => state.accept("b"))
+    == "time is held only if it fits the allowance"
+}
+
+test "two quotes that fit one at a time aren't accepted in one change" {
+  expect "a change's holds fit the allowance together"
+    == broken_rule(with_quotes(), "ann", state => {
+      for id in ["a", "b"] { state.accept(id) }
+    })
 }
 
 test "a job isn't started once its limit has been lowered" {

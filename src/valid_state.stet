@@ -25,12 +25,17 @@ spec fn agrees_with(job: Job, plan: Plan) -> Bool {
 // layer over its material's limit.
 spec fn starts_only_safe_drawings(before: State, after: State) -> Bool {
   every id: Text {
-    if becomes(before.jobs.row(id), after.jobs.row(id), :running) {
-      job_in(after.jobs.row(id)) is some(job)
-        and after.materials.row(job.material) is some(material)
-        and after.plans.row(id) is some(stored)
-        and plan_in(stored) is some(plan)
-        and every layer in plan.layers { layer.power <= material.max_power }
+    if job_in(after.jobs.row(id)) is some(job) and job.status is :running {
+      job_in(before.jobs.row(id))?.status == :running or after.has_safe_drawing(id, job.material)
     }
   }
+}
+
+spec fn State.has_safe_drawing(self, id: Str, material_name: Str) -> Bool {
+  opaque
+
+  @materials.row(material_name) is some(material)
+    and @plans.row(id) is some(stored)
+    and plan_in(stored) is some(plan)
+    and every layer in plan.layers { layer.power <= material.max_power }
 }
