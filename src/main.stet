@@ -18,6 +18,7 @@ import ./jobs
 import ./machine_keys
 import ./machine_settings
 import ./materials
+import ./privacy
 import ./runs
 import ./state { database }
 
