@@ -35,17 +35,22 @@ test "each route keeps members apart" with scenarios {
 }
 
 test "no sequence of requests breaks a rule" (seed: request_search.Seed) with scenarios {
+  set_time_limit(2m)
   request_search.run(with_server, seed, set_up_customer)
 }
 
-// Ann submits her job in only one of two worlds, and the others must be sent the same in both.
+// Ann has these jobs in only one of two worlds, and the others must be sent the same in both. One
+// is a quote. The other is queued again after a fault, so it's in every index and total.
 test "no other member can tell that Ann has a job" with scenarios {
+  set_time_limit(2m)
   two_worlds.run(with_server, worlds => {
     (ann, bo) = (set_up_customer("ann").people[0], set_up_customer("bo").people[0])
-    _ = worlds.secretly(
-      owner: ann,
-      outsiders: [bo, anonymous()],
-      () => ann.post("/jobs", strip(60)),
-    )
+    machine = new_machine()
+    _ = worlds.secretly(owner: ann, outsiders: [bo, anonymous()], () => {
+      path = accepted_job(ann)
+      _ = run(machine, path, ended("fault", 0, 50))
+      expect ann.post("{path}/resume", "").status() == 200
+      ann.post("/jobs", strip(60))
+    })
   })
 }
