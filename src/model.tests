@@ -4,6 +4,7 @@
 // It remembers which pieces have been cut, and keeps a list of what was charged for them.
 import json
 import server/scenarios { day, kill, Reply, start, TestClient, wait }
+import ./drawing { Layer }
 import ./workshop { enroll, finished, log_in, new_machine, set_allowance, strip, with_server }
 
 type Member = ann | bo
@@ -44,6 +45,12 @@ const panel = """
     \{"speed":20,"power":50,"passes":1,"segments":[
       \{"type":"arc","center":[121.830989,240],"radius":31.830989,"start_angle":180,"sweep":180}]}]}
   """
+
+fn Drawing.body(self) -> Text {
+  if self is :strip { strip(50) } else { panel }
+}
+
+fn layers_in(body: Str) -> List<Layer> { json.parse(body).at("layers").decode<List<Layer>>() }
 
 // One pass of one segment, and the travel to it.
 type Stroke { layer: Int, pass: Int, segment: Int, travel_mm: Int, cutting_ms: Int, power: Int }
@@ -152,7 +159,7 @@ fn Model.price(self, drawing: Drawing) -> List<Int> {
 }
 
 fn Model.new_job(self, member: Member, drawing: Drawing) -> ModelJob? {
-  reply = @client(member).post("/jobs", if drawing is :strip { strip(50) } else { "{panel}" })
+  reply = @client(member).post("/jobs", drawing.body())
   expect outcome(reply) == if @is_too_hot(drawing) { "power_over_limit" } else { "ok" }
   if @is_too_hot(drawing) { return none }
 
@@ -304,6 +311,14 @@ fn Model.compare(self) {
     expect shown.text_at("status") == job.status.name
     expect shown.int_at("quote.total_ms") == job.piece_ms.sum()
     expect shown.int_at("charged_ms") == paid.sum(charge => charge.ms)
+
+    // The machine is given the drawing that was quoted, for as long as it may be cut.
+    given = @machine.get("{job.path}/layers")
+    if job.status is :finished | :canceled {
+      expect outcome(given) == "not_found"
+    } else {
+      expect layers_in(given.body) == layers_in(job.drawing.body())
+    }
   }
 
   expect @machine.get("/queue").int_at("jobs.size")
