@@ -112,6 +112,19 @@ test "a job keeps its member and its quote" {
   expect not is_allowed(with_quotes(), "ann", state => state.jobs.remove("a"))
 }
 
+test "a job's material, power and quote are each fixed" {
+  (quoted, cooler) = (plan_at(80), plan_at(70))
+  (material, plan) = each(
+    ("felt", quoted),
+    ("plywood", Plan { ..quoted, layers: cooler.layers }),
+    ("plywood", Plan { ..quoted, meter: cooler.meter }),
+  )
+
+  other = Private("ann", Job("strip", material, plan, Moment.epoch()))
+  expect broken_rule(with_quotes(), "ann", state => state.jobs.put("a", other))
+    == "a job keeps its member and its quote"
+}
+
 test "only its member orders a job" {
   expect is_allowed(with_quotes(), "ann", state => state.accept("a"))
   expect not is_allowed(with_quotes(), each("bo", "sam"), state => state.accept("a"))
