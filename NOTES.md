@@ -21,6 +21,9 @@ SPEC.md leaves these open. Each has the answer that the service gives today.
    it.
 6. Only a steward forgives a run, only if a fault stopped it, and only once.
 7. No other member can see my jobs or spend my allowance.
+8. I'm charged only for a job that I accepted and the machine started, and the machine is given the
+   drawing that I was quoted for.
+9. A run that has ended stays on my record as it was, unless it's forgiven.
 
 ## Other rules
 - Part of a segment is charged by its share of the segment's length, rounded down. The travel to a

@@ -80,26 +80,46 @@ cutting time, which rises evenly from none at `wear_above_power` (60) to `wear_p
 
 ## What's proved, and what isn't
 
-Proved for every input:
-- A job's runs never add up to more than its quote, and no route changes a quote.
+Proved for every route and every input:
+- A job's runs never add up to more than its quote, and no route changes a quote or its drawing.
+- A new job's power is the highest in the drawing that's saved with it, and its quote is the cost of
+  that drawing's whole path. The path has each segment once, in order, with its layer, its passes and
+  its length to the micron.
 - A run is charged the cost of the path between the furthest point that was reached before it and
-  the furthest point after it. So no path is charged twice. Path that isn't cut adds nothing to that
-  cost, and the cost of the whole path is the quote.
-- No route quotes, accepts, resumes or starts a job whose highest power is over its material's limit
-  at that moment.
-- Only a job's own member accepts or resumes it. Only the machine or a steward ends a run, and only a
-  steward changes a limit, an allowance or a setting.
-- Only a steward forgives a run, only if it was reported as a fault, and only once. That takes exactly
-  the run's charge off the job.
-- A member's request can't read another member's stored job or drawing.
+  the furthest point after it, at the prices that were saved with the quote. That point never goes
+  back, so no path is charged twice. Path that isn't cut adds nothing to the cost.
+- A job is started only once it's accepted, and charged only as it stops running. Its run ends on a
+  report that it finished, or of a stop or a fault at a point of its drawing, and on no other. An ended
+  run never changes, except to be forgiven.
+- No route quotes, accepts, resumes or starts a job that has a layer over its material's limit at that
+  moment.
+- A job's time is held only if it fits the allowance, along with the member's stored totals of holds
+  and of this month's charges. The job then holds the rest of its quote until it's finished or
+  canceled. That those totals are right is checked, and not proved.
+- Only a job's own member accepts or resumes it, and only they or a steward cancel it. Only the machine
+  starts it, and only the machine or a steward ends a run. Only a steward changes a limit, an
+  allowance or a setting.
+- Only a steward forgives a run, in their own name, only if it was reported as a fault, and only once.
+  That takes exactly the run's charge off the job.
+- A member's request can't read another member's stored job or drawing. Looking one up by its id, to
+  see it or to change it, is refused just as if it didn't exist.
 
-These rely on the library's sign-in and storage, and on the machine's reports being true.
+These rely on the library's sign-in and storage, and on the machine's reports being true. They're about
+what's saved and looked up, and stop short of reading a request and writing its reply. What's said of a
+saved job's layers and prices is proved by following it from an empty store, so it doesn't cover data
+that something else has edited.
 
 Checked on every change, but not proved:
-- Time is held only if it fits the allowance, along with the month's charges and the other holds.
-- A run is charged by a meter that agrees with the job's quote and its earlier runs.
+- A member's totals of holds and charges move by exactly as much as their jobs do.
+- If one change held time for several jobs, they would have to fit together. No route does that.
+- A member stays within the limits on how many jobs they have.
 
 Only tested:
-- The estimates of time and wear, against cases worked out by hand and generated paths.
-- Adding up a member's charges and holds for each month, against a plain model.
-- The routes' replies, requests that race, recovery from crashes and disk faults, and the largest job.
+- A segment's length in millimeters, and the estimates of time and wear. They're compared with cases
+  worked out by hand, and with a walk along generated drawings.
+- Which month a moment is in.
+- That the routes accept what they should, pass on what was sent, and reply with the right amounts and
+  drawing. They're compared with a plain model of two members, whose allowances, limits and settings
+  change.
+- That no list, total or other reply tells a member about another's jobs.
+- Requests that race, recovery from crashes and disk faults, and the largest job.
