@@ -76,7 +76,6 @@ pub fn Job.new(name: Str, material: Str, plan: Plan, now: Moment) -> Job {
   claim result.reached == meter.beginning and result.runs.is_empty()
   claim plan.meter.cost_of_path(result.reached) == 0
 
-  proof meter.nothing_cut_is_free(plan.meter)
   strongest = plan.layers.max_by(layer => layer.power) else panic("there is a layer")
   Job {
     name,

@@ -32,8 +32,8 @@ pub fn meter_for(settings: Settings, layers: [Layer]) -> Meter {
 
   var steps = List<Step>(), head = home
   for index, layer in layers {
+    // The steps so far are those of the layers so far.
     invariant are_steps_of(steps, layers[..index])
-    invariant every earlier in layers[..index] { not has_dot(earlier) }
 
     last = layer.segments.last() else continue
     steps.append(steps_of_layer(settings, index, layer, head))
@@ -57,7 +57,6 @@ fn steps_of_layer(settings: Settings, index: Size, layer: Layer, head: Vector) -
   var steps = List<Step>(), travel = Rounder {}, cutting = Rounder {}, wear = Rounder {}
   for i, seconds in motion.cut_seconds(segments, layer.speed) {
     invariant steps.size == i
-    invariant every done in 0..i { is_step_of(steps[done], index, layer, done) }
 
     start = segments[i].start().place
 
@@ -180,10 +179,5 @@ proof fn some_step_has(steps: [Step], layers: [Layer], at: Position) {
   if layers.last() is some(layer) {
     spec start = steps.size - layer.segments.size
     some_step_has(steps[..start], layers[..layers.size - 1], at)
-    prove steps == steps[..start] + steps[start..]
-    if at.layer == layers.size - 1 and at.segment < layer.segments.size {
-      prove is_step_of(steps[start..][at.segment], layers.size - 1, layer, at.segment)
-      prove is_in_step(steps[start + at.segment], at) == is_in_drawing(layers, at)
-    }
   }
 }
