@@ -35,6 +35,12 @@ test "tiny segments cost as much as the line that they make up" {
   expect quote([layer(100, 1, pieces)]) == quote([layer(100, 1, [line(0.0, 0.0, 100.0, 0.0)])])
 }
 
+// Each dash is 0.001 mm long, and the head cuts across the 0.009 mm to the next.
+test "dashes that are close enough to be joined cost as much as the line that they make up" {
+  dashes = List.filled_by(10_000, i => line(F64(i) / 100.0, 0.0, F64(i) / 100.0 + 0.001, 0.0))
+  expect quote([layer(100, 1, dashes)]) == quote([layer(100, 1, [line(0.0, 0.0, 99.991, 0.0)])])
+}
+
 test "a segment with no length is refused" {
   dot = each(line(5.0, 5.0, 5.0, 5.0), arc(5.0, 5.0, 1.0, 0.0, 0.0))
   expect quote([layer(50, 1, [line(0.0, 0.0, 1.0, 0.0), dot])]) fails NoLength {
