@@ -64,3 +64,35 @@ test "a path is no faster than its speed, and no slower than stopping at every c
     expect seconds <= total([path[i]], F64(speed)) + 1e-9
   }
 }
+
+// A move of up to 20 units each way. A unit is 0.0001 to 1 mm, so gaps fall on both sides of the
+// tolerance for joining.
+type Scale = Int where -4 <= it <= 0
+type Move { x: Small, y: Small, scale: Scale }
+type Dash { gap: Move, cut: Move }
+type Dashes = List<Dash> where it.size <= 100
+
+fn Move.from(self, place: Vector) -> Vector {
+  unit = 10.0.powi(@scale)
+  Vector { x: place.x + F64(@x) * unit, y: place.y + F64(@y) * unit }
+}
+
+test "the head takes time for all the ground that it covers, however small the gaps are" (
+  dashes: Dashes,
+  speed: WholeSpeed,
+) {
+  var path: List<Segment> = [line(-1.0, 0.0, 0.0, 0.0)]
+  for dash in dashes {
+    from = dash.gap.from(path[path.size - 1].end().place)
+    to = dash.cut.from(from)
+    if from != to { path.push(line(from.x, from.y, to.x, to.y)) }
+  }
+
+  cutting = motion.cut_seconds(path, F64(speed))
+  fastest = max(F64(speed), F64(motion.travel_speed))
+  for i in 1..path.size {
+    (left, entered) = (path[i - 1].end().place, path[i].start().place)
+    least = left.distance_to(entered) / fastest + path[i].length() / F64(speed)
+    expect motion.travel_seconds(left, entered) + cutting[i] >= least - 1e-9
+  }
+}
