@@ -31,7 +31,8 @@ SPEC.md leaves these open. Each has the answer that the service gives today.
 - A run that stops short of an earlier one is free, and the job keeps the further place.
 - A report may be up to 0.01 mm past the end of its segment. One that's off the path gets 422, and the
   run goes on. A different report of a run that has ended gets 409.
-- Ends within 0.01 mm of each other are joined. A segment under 0.0005 mm long gets 400.
+- Ends within 0.01 mm of each other are joined, and cutting across the gap is part of the next
+  segment's time. Such a gap is free at the start of a pass. A segment under 0.0005 mm long gets 400.
 - A quote doesn't expire, and keeps its price when the settings change.
 - A stopped job keeps holding the rest of its quote until it's finished or canceled. Holds carry into
   the next month, and unused allowance doesn't.

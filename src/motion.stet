@@ -27,7 +27,7 @@ pub fn Motion.travel_seconds(self, from: Vector, to: Vector) -> F64 {
 // Returns the seconds that each segment takes in one pass, which starts and ends at rest. Every
 // segment must have some length.
 pub fn Motion.cut_seconds(self, segments: [Segment], speed: Speed) -> List<F64> {
-  lengths = segments.map(segment => segment.length())
+  lengths = List.filled_by(segments.size, i => joined_gap(segments, i) + segments[i].length())
   top_speeds = segments.map(segment => @top_speed(segment, speed))
 
   // Segment i is entered at joints[i], and left at joints[i + 1].
@@ -49,6 +49,15 @@ pub fn Motion.cut_seconds(self, segments: [Segment], speed: Speed) -> List<F64> 
   List.filled_by(segments.size, i => {
     @move_seconds(lengths[i], joints[i], top_speeds[i], joints[i + 1])
   })
+}
+
+// Returns how far the head cuts to get to segment i from the one before. A wider gap is travel.
+fn joined_gap(segments: [Segment], i: Int) -> F64 {
+  require 0 <= i < segments.size
+
+  if i == 0 { return 0.0 }
+  gap = segments[i - 1].end().place.distance_to(segments[i].start().place)
+  if gap <= join_tolerance { gap } else { 0.0 }
 }
 
 // On a tight arc, the head runs out of acceleration just by turning.
