@@ -1,5 +1,7 @@
-import server/scenarios
-import ./workshop { accepted_job, enroll, log_in, new_machine, strip, with_server }
+import server/scenarios { as_user }
+import ./workshop {
+  accepted_job, enroll, finished, id_of, log_in, new_machine, sign_up, strip, with_server,
+}
 
 test "only a steward with their password makes a key" with scenarios {
   with_server(() => {
@@ -29,5 +31,25 @@ test "the machine sees the queue and its drawings, until its key is revoked" wit
     expect sam.delete("/machine-keys/{sam.get("/machine-keys").text_at("keys.0.id")}").status()
       == 204
     expect machine.get("/queue").status() == 401
+  })
+}
+
+test "a dismissed steward can't use a key that they made to see or charge a job" with scenarios {
+  with_server(() => {
+    (sam, ann, bo) = (log_in("sam"), enroll("ann", 1), sign_up("bo"))
+    role = "/members/{id_of("bo")}/role"
+    expect sam.put(role, `{"is_steward":true}`).status() == 200
+    made = bo.post("/machine-keys", `{"label":"spare","password":"bo password"}`)
+    spare = as_user("spare").with_login(made, token_at: "key")
+    expect sam.put(role, `{"is_steward":false}`).status() == 200
+
+    path = accepted_job(ann)
+    replies = [
+      spare.get("{path}/layers"),
+      spare.post("{path}/start", ""),
+      spare.put("{path}/runs/1", finished),
+    ]
+    expect ann.get("/allowance").int_at("charged_ms") == 0
+    expect replies.map(reply => reply.status()) == [401, 401, 401]
   })
 }
