@@ -1,4 +1,5 @@
-import server/scenarios { as_user }
+import tasks
+import server/scenarios { as_user, kill, Reply, start, TestClient }
 import ./workshop {
   accepted_job, enroll, finished, id_of, log_in, new_machine, sign_up, strip, with_server,
 }
@@ -51,5 +52,78 @@ test "a dismissed steward can't use a key that they made to see or charge a job"
     ]
     expect ann.get("/allowance").int_at("charged_ms") == 0
     expect replies.map(reply => reply.status()) == [401, 401, 401]
+  })
+}
+
+type Person = bo | kim
+type Event = appoint(Person) | dismiss(Person) | make_key(Person) | crash
+type Events = List<Event> where it.size <= 12
+type HeldKey { maker: Person, client: TestClient, is_from_this_term: Bool = true }
+
+fn make_key(maker: TestClient, name: Str) -> Reply {
+  maker.post(
+    "/machine-keys",
+    json.object().put("label", name).put("password", "{name} password").finish(),
+  )
+}
+
+test "whatever someone got as a steward works until they're dismissed, and no longer" (
+  events: Events,
+) with scenarios {
+  set_time_limit(2m)
+  with_server(() => {
+    (sam, laser, path) = (log_in("sam"), new_machine(), accepted_job(enroll("ann", 1)))
+    people = Person.all.map(person => sign_up(person.name))
+    opening: List<Event> = [:appoint(:bo), :make_key(:bo), :appoint(:kim), :make_key(:kim)]
+    var in_office = [false, false], keys = List<HeldKey>()
+    for event in opening + events + [Event.dismiss(:bo)] {
+      match event {
+        :appoint(person) | :dismiss(person) => {
+          body = json.object().put("is_steward", event is :appoint(_)).finish()
+          expect sam.put("/members/{id_of(person.name)}/role", body).status() == 200
+          in_office[Int(person)] = event is :appoint(_)
+        }
+        :make_key(maker) => {
+          made = make_key(people[Int(maker)], maker.name)
+          expect made.status() == if in_office[Int(maker)] { 201 } else { 403 }
+          if made.status() == 201 {
+            keys.push(HeldKey { maker, client: as_user("key").with_login(made, token_at: "key") })
+          }
+        }
+        :crash => {
+          kill()
+          start([])
+        }
+      }
+
+      expect laser.get(path).status() == 200
+      for i, person in people {
+        expect person.get(path).status() == if in_office[i] { 200 } else { 404 }
+      }
+
+      for edit key in keys {
+        if not in_office[Int(key.maker)] { key.is_from_this_term = false }
+        expect key.client.get(path).status() == if key.is_from_this_term { 200 } else { 401 }
+      }
+    }
+  })
+}
+
+test "a key that's made just as its steward is dismissed doesn't survive" with scenarios {
+  with_server(() => {
+    (sam, bo) = (log_in("sam"), sign_up("bo"))
+    role = "/members/{id_of("bo")}/role"
+    expect sam.put(role, `{"is_steward":true}`).status() == 200
+
+    // The dismissal comes before, while or after Bo's password is checked.
+    delay = each(0ms, 5ms, 10ms, 20ms, 50ms)
+    replies = simulate(only: [], () => tasks.map_index(2, i => {
+      if i == 0 { return make_key(bo, "bo") }
+      scenarios.wait(delay)
+      sam.put(role, `{"is_steward":false}`)
+    }))
+
+    expect replies[1].status() == 200
+    expect sam.get("/machine-keys").int_at("keys.size") == 0
   })
 }
