@@ -20,7 +20,7 @@ SPEC.md leaves these open. Each has the answer that the service gives today.
 5. A quote is accepted only if it fits what's left of my allowance, and then that time is kept for
    it.
 6. Only a steward forgives a run, only if a fault stopped it, and only once.
-7. No other member can see my jobs or spend my allowance.
+7. No other member can see my jobs or spend my allowance, even one who used to be a steward.
 8. I'm charged only for a job that I accepted and the machine started, and the machine is given the
    drawing that I was quoted for.
 9. A run that has ended stays on my record as it was, unless it's forgiven.
@@ -42,6 +42,8 @@ SPEC.md leaves these open. Each has the answer that the service gives today.
 - A job's drawing is deleted once it's finished or canceled. Its quote and runs are kept.
 - Any steward can appoint another, and only the head steward can dismiss one. A steward may set their
   own allowance and forgive their own runs, and a forgiven run shows who forgave it.
+- Dismissing a steward revokes the machine keys that they made, even one that the laser is using. A
+  run that's under way can be reported with a new key, or by a steward.
 - Accounts can't be deleted, since their charges are the workshop's records.
 - A job may have 100 layers, 100 passes in a layer and 50,000 segments, in 8 MiB of JSON. Coordinates
   and radii go up to 10 m, and speeds from 0.1 to 10,000 mm/s. The bed's size isn't checked.

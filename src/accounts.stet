@@ -4,6 +4,7 @@ import server/http { Anyone, NoLimit, Request, Response, SignedIn, Staff }
 import server/members
 import server/verbs { Verbs }
 import ./access
+import ./machine_keys
 import ./state { database }
 
 pub fn add_routes(edit router: http.Router<Text>) {
@@ -37,6 +38,7 @@ fn set_role(steward: Staff<Text>, request: Request, id: Str, new: NewRole) -> Re
   database.write(request, steward, (_, tx) => {
     role = if new.is_steward { access.steward_role } else { 0 }
     members.set_role(edit tx, id, role, members.as_staff(steward), database)
+    if not new.is_steward { machine_keys.revoke_made_by(edit tx, id) }
     http.json_of(200, new)
   })
 }

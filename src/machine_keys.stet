@@ -1,11 +1,12 @@
-// The keys with which the machine signs in. They belong to the workshop, so they outlast the
-// steward who made them.
+// The keys with which the machine signs in. The steward who made one may have kept a copy, so it
+// lasts only until they're dismissed.
 import error
 import json { Json }
 import server/account
 import server/api_keys
 import server/http { Request, Response, SignedIn, Staff }
 import server/members
+import server/saved_state { Tx }
 import server/verbs { Verbs }
 import ./state { database }
 
@@ -49,4 +50,10 @@ fn revoke(steward: Staff<Text>, request: Request, id: Str) -> Response {
     api_keys.revoke(edit tx, :team(team), id)
     http.empty(204)
   })
+}
+
+pub fn revoke_made_by(edit tx: Tx, member: Str) {
+  for key in api_keys.list(tx.members, :team(team)) {
+    if key.creator == member { api_keys.revoke(edit tx, :team(team), key.id) }
+  }
 }
