@@ -1,0 +1,57 @@
+// Has members ask for quotes until there's no room for another. The jobs that were accepted before
+// then must still run, and canceling one must still work.
+import exec
+import json
+import settings
+import web
+import ./built { call, large_job, send, set_up, start }
+
+// They have no minutes, so none of their quotes could ever be accepted.
+fn new_member(sam: web.Client, name: Str) -> web.Client {
+  url = settings.url("URL") else panic("URL isn't set")
+  form = json.object().put("name", name).put("password", "a long password").finish()
+  joined = call(web.Client { site: web.site(url) }, "POST", "/join", form, 200)
+  _ = call(sam, "PUT", "/members/{joined.at("id").text()}/allowance", `{"monthly_minutes":0}`, 200)
+  web.Client {
+    site: web.site(url),
+    auth: web.bearer_from_secret(copy joined.at("token").text(), url),
+  }
+}
+
+fn fill_with_quotes(sam: web.Client) {
+  members = List.filled_by(12, i => new_member(sam, "member{i}"))
+  for segment_count in [50_000, 5000, 200, 1] {
+    job = large_job(segment_count)
+    for member in members {
+      while send(member, "POST", "/jobs", job).status == 201 {}
+    }
+  }
+}
+
+fn accepted_job(sam: web.Client) -> Text {
+  id = copy call(sam, "POST", "/jobs", large_job(50_000), 201).at("id").text()
+  _ = call(sam, "POST", "/jobs/{id}/accept", "", 200)
+  id
+}
+
+fn main() {
+  server = start([exec.EnvVar { name: "STET_MEMORY", value: "256M" }])
+  (sam, machine) = set_up()
+  (to_cut, to_cancel) = (accepted_job(sam), accepted_job(sam))
+  latecomer = new_member(sam, "latecomer")
+  fill_with_quotes(sam)
+  _ = call(latecomer, "POST", "/jobs", large_job(1), 507)
+
+  _ = call(machine, "POST", "/jobs/{to_cut}/start", "", 200)
+  halfway = `{"outcome":"fault","at":{"layer":0,"pass":50,"segment":0,"along_mm":0}}`
+  _ = call(machine, "PUT", "/jobs/{to_cut}/runs/1", halfway, 200)
+  _ = call(sam, "POST", "/jobs/{to_cut}/resume", "", 200)
+  _ = call(machine, "GET", "/jobs/{to_cut}/layers", "", 200)
+  _ = call(machine, "POST", "/jobs/{to_cut}/start", "", 200)
+  _ = call(sam, "POST", "/jobs/{to_cancel}/cancel", "", 200)
+  _ = call(machine, "PUT", "/jobs/{to_cut}/runs/2", `{"outcome":"finished"}`, 200)
+
+  // Those two drawings are gone, which makes room again.
+  _ = call(latecomer, "POST", "/jobs", large_job(1), 201)
+  if exec.stop(server, :term, 10s) is not :exited(0) { panic("the server didn't stop cleanly") }
+}
