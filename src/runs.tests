@@ -1,6 +1,9 @@
+import runtime
 import tasks
 import server/scenarios { day, wait }
-import ./workshop { accepted_job, ended, enroll, finished, log_in, new_machine, run, with_server }
+import ./workshop {
+  accepted_job, ended, enroll, finished, log_in, new_machine, run, strip, with_server,
+}
 
 test "a stopped job pays for what was cut, and resuming it pays for the rest" with scenarios {
   with_server(() => {
@@ -104,5 +107,26 @@ test "whatever fails, a report that's acknowledged is kept, and is charged once"
 
     expect machine.put("{path}/runs/1", report).int_at("runs.size") == 1
     expect ann.get("/allowance").int_at("charged_ms") == 7504
+  })
+}
+
+test "a run that the machine could start can be ended in any way, however full the store is"
+    with scenarios {
+  with_server(() => {
+    (sam, ann, machine) = (log_in("sam"), enroll("ann", 1), new_machine())
+    path = accepted_job(ann)
+    runtime.simulate_memory_shortage(true)
+    expect ann.post("/jobs", strip(80)).status() == 507
+    expect machine.post("{path}/start", "").status() == 200
+
+    (report, charge_ms) =
+      each((ended("stopped", 0, 50), 7504), (ended("fault", 0, 50), 7504), ("{finished}", 30_499))
+
+    reporter = if each(true, false) { machine } else { sam }
+    expect reporter.put("{path}/runs/1", report).status() == 200
+    expect ann.get("/allowance").int_at("charged_ms") == charge_ms
+
+    _ = ann.post("{path}/cancel", "")
+    expect ann.get("/allowance").int_at("held_ms") == 0
   })
 }
