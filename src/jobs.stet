@@ -2,6 +2,7 @@
 import error
 import format { Flat }
 import json { Json }
+import server/config
 import server/http { Created, Reply, Request, Response, SignedIn }
 import server/private_rows { Private }
 import server/verbs { Verbs }
@@ -42,6 +43,10 @@ data Quoted is Json { job: Flat<JobView>, fits_allowance: Bool, allowance: Balan
 
 const max_segments = 50_000
 
+// New quotes leave this many bytes of memory free. Sending, charging or canceling the largest job
+// takes a few copies of its plan, which is about 6 MB.
+const working_memory = 32 << 20
+
 fn submit(caller: SignedIn<Text>, request: Request, new: NewJob) -> Response {
   if new.layers.sum(layer => layer.segments.size) > max_segments {
     fail error.new(413, "A job may have {max_segments} segments.", code: "too_many_segments")
@@ -49,6 +54,10 @@ fn submit(caller: SignedIn<Text>, request: Request, new: NewJob) -> Response {
 
   settings = database.state().settings
   priced = request.compute(() => price(settings, new.layers))
+  if not config.has_memory_for_growth(working_memory) {
+    fail error.new(507, "there's no room for another drawing", code: "memory")
+  }
+
   database.write(request, caller, (state, tx) => {
     plan = priced.to_save()
     allowance = allowances.balance(state, tx.user_id, tx.now)

@@ -53,6 +53,7 @@ fn report_end(
   report: Report,
 ) -> Response {
   database.write(request, caller, (state, tx) => {
+    tx.allow_when_full()  // The cutting has already happened.
     viewer = access.writer_for(tx)
     var entry = access.entry_to(:report, state, viewer, id)
     if entry.job.current_run() == number {

@@ -110,7 +110,9 @@ test "whatever fails, a report that's acknowledged is kept, and is charged once"
   })
 }
 
-test "a run that the machine could start can be ended in any way, however full the store is"
+// This shortage is deeper than quotes can cause, and the store lets only stewards add data in it.
+// test/full_memory.stet has the one that quotes do cause.
+test "when memory is exhausted, a steward can still end a run, or the machine can try again"
     with scenarios {
   with_server(() => {
     (sam, ann, machine) = (log_in("sam"), enroll("ann", 1), new_machine())
@@ -122,7 +124,13 @@ test "a run that the machine could start can be ended in any way, however full t
     (report, charge_ms) =
       each((ended("stopped", 0, 50), 7504), (ended("fault", 0, 50), 7504), ("{finished}", 30_499))
 
-    reporter = if each(true, false) { machine } else { sam }
+    by_machine = each(true, false)
+    if by_machine and report != finished {
+      expect machine.put("{path}/runs/1", report).status() == 507
+      runtime.simulate_memory_shortage(false)
+    }
+
+    reporter = if by_machine { machine } else { sam }
     expect reporter.put("{path}/runs/1", report).status() == 200
     expect ann.get("/allowance").int_at("charged_ms") == charge_ms
 
