@@ -318,6 +318,13 @@ fn Model.compare(self) {
       expect outcome(given) == "not_found"
     } else {
       expect layers_in(given.body) == layers_in(job.drawing.body())
+
+      // It's told to go on from the first piece that hasn't been cut.
+      stroke = job.drawing.strokes()[job.cut.size / 5]
+      expect shown.int_at("cut_from.layer") == stroke.layer
+      expect shown.int_at("cut_from.pass") == stroke.pass
+      expect shown.int_at("cut_from.segment") == stroke.segment
+      expect shown.json_at("cut_from.along_mm") == "{job.cut.size % 5 * 20}.000"
     }
   }
 
