@@ -10,6 +10,17 @@ SPEC.md leaves these open. Each has the answer that the service gives today.
 - **Is forgiven path charged when the job resumes?** No. The job goes on from where it stopped.
 - **Who is a member?** Anyone may make an account, but it can't submit jobs until a steward gives
   it an allowance. Otherwise a second account would be a second allowance.
+- **Should a curve cost the same as an arc and as many short lines?** It doesn't. Only an arc is
+  slowed for its radius, and lines only for their corners. At 500 mm/s, going round and round a
+  circle of 1 mm radius costs a sixth as much if it has 64 sides. Timing the real machine would show
+  which is right.
+- **Can a wrong report be corrected?** No. A steward may report any running job, even their own, and
+  the machine's true report then gets 409. A run doesn't show who reported it, and one that's wrongly
+  reported as finished or stopped can't be forgiven.
+- **Should a quote expire?** It doesn't, and it keeps its price when the settings change. So a member
+  can save up quotes at old prices. They take memory too, and a steward can't list them.
+- **How is a member shut out, or a password changed?** There's no way. An allowance of 0 stops them
+  from accepting more time, but they can still get quotes, and resume what they had accepted.
 
 ## Rules that must always hold
 1. I never pay more for a job than the quote that I accepted.
@@ -33,7 +44,9 @@ SPEC.md leaves these open. Each has the answer that the service gives today.
   run goes on. A different report of a run that has ended gets 409.
 - Ends within 0.01 mm of each other are joined, and cutting across the gap is part of the next
   segment's time. Such a gap is free at the start of a pass. A segment under 0.0005 mm long gets 400.
-- A quote doesn't expire, and keeps its price when the settings change.
+- The queue is in the order that jobs were quoted, and not accepted. It keeps a job whose material has
+  since been limited or withdrawn, which gets 422 at its start, so the machine has to skip it. Several
+  jobs may be running at once.
 - A stopped job keeps holding the rest of its quote until it's finished or canceled. Holds carry into
   the next month, and unused allowance doesn't.
 - Lowering an allowance doesn't undo a job that has been accepted.

@@ -12,6 +12,9 @@ fits. The machine reports where each run ended, and stewards can forgive a run t
 It listens on `HOST` and `PORT` (127.0.0.1:8080), and keeps its data in `DATA` (data/). The two
 `STEWARD_` settings create the head steward on the first start.
 
+Open jobs' drawings are kept in memory, and a member who is at their limit takes about 32 MB of it. Give
+the server at least 256 MB. `STET_MEMORY` sets how much it may use.
+
 ## A job from start to finish
 
     api() { curl -s -X "$2" "127.0.0.1:8080$3" -H "Authorization: Bearer $1" ${4:+--json} ${4:+"$4"}; echo; }
@@ -107,7 +110,8 @@ Proved for every route and every input:
 These rely on the library's sign-in and storage, and on the machine's reports being true. They're about
 what's saved and looked up, and stop short of reading a request and writing its reply. What's said of a
 saved job's layers and prices is proved by following it from an empty store, so it doesn't cover data
-that something else has edited.
+that something else has edited. "The machine" is whoever holds a machine key, which any steward can
+make. The proofs allow any price for a segment, even nothing, so they don't show that a quote is fair.
 
 Checked on every change, but not proved:
 - A member's totals of holds and charges move by exactly as much as their jobs do.
@@ -116,10 +120,12 @@ Checked on every change, but not proved:
 
 Only tested:
 - A segment's length in millimeters, and the estimates of time and wear. They're compared with cases
-  worked out by hand, and with a walk along generated drawings.
+  worked out by hand, and with a walk along generated drawings. No stretch of a generated path is
+  crossed faster than the head can move.
+- Who may appoint a steward or make a machine key, and that a dismissed steward's keys stop working.
 - Which month a moment is in.
-- That the routes accept what they should, pass on what was sent, and reply with the right amounts and
-  drawing. They're compared with a plain model of two members, whose allowances, limits and settings
-  change.
+- That the routes accept what they should, pass on what was sent, and reply with the right amounts,
+  drawing and place to resume. They're compared with a plain model of two members, whose allowances,
+  limits and settings change.
 - That no list, total or other reply tells a member about another's jobs.
-- Requests that race, recovery from crashes and disk faults, and the largest job.
+- Requests that race, recovery from crashes and disk faults, the largest job, and running out of memory.
