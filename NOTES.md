@@ -1,26 +1,12 @@
 # Notes
 
 ## Open questions
-SPEC.md leaves these open. Each has the answer that the service gives today.
+Each has the answer that the service gives today.
 
-- **What is a charge counted in?** Laser time, and not money. Tube wear is charged as extra time.
-- **Can a member go over their allowance?** No. A quote that doesn't fit can't be accepted.
-- **Which month pays for a job?** The calendar month, in UTC, in which each run ends. Forgiving a
-  run gives the time back to that month, even if the month is over.
-- **Is forgiven path charged when the job resumes?** No. The job goes on from where it stopped.
-- **Who is a member?** Anyone may make an account, but it can't submit jobs until a steward gives
-  it an allowance. Otherwise a second account would be a second allowance.
-- **Should a curve cost the same as an arc and as many short lines?** It doesn't. Only an arc is
-  slowed for its radius, and lines only for their corners. At 500 mm/s, going round and round a
-  circle of 1 mm radius costs a sixth as much if it has 64 sides. Timing the real machine would show
-  which is right.
-- **Can a wrong report be corrected?** No. A steward may report any running job, even their own, and
-  the machine's true report then gets 409. A run doesn't show who reported it, and one that's wrongly
-  reported as finished or stopped can't be forgiven.
-- **Should a quote expire?** It doesn't, and it keeps its price when the settings change. So a member
-  can save up quotes at old prices. They take memory too, and a steward can't list them.
-- **How is a member shut out, or a password changed?** There's no way. An allowance of 0 stops them
-  from accepting more time, but they can still get quotes, and resume what they had accepted.
+- **Should shutting someone out again cancel a job that has stopped since?** It doesn't. A repeat
+  changes nothing, so a job that was running stays stopped. A steward can cancel it by its id.
+- **What if the head steward's password is stolen and changed?** Nobody can shut a head steward out,
+  so that account can't be taken back.
 
 ## Rules that must always hold
 1. I never pay more for a job than the quote that I accepted.
@@ -35,8 +21,36 @@ SPEC.md leaves these open. Each has the answer that the service gives today.
 8. I'm charged only for a job that I accepted and the machine started, and the machine is given the
    drawing that I was quoted for.
 9. A run that has ended stays on my record as it was, unless it's forgiven.
+10. A quote is never accepted once its time is up, and expiry never touches a job that I accepted.
+11. While I'm shut out, nothing is done with my account or my keys, and no job of mine starts.
+12. Neither expiry nor shutting out changes a charge or an ended run.
 
 ## Other rules
+- Charges are laser time, and not money. Tube wear is charged as extra time. Nobody goes over their
+  allowance: a quote that doesn't fit can't be accepted.
+- The calendar month, in UTC, in which a run ends pays for it. That month gets back what's forgiven,
+  even if it's over.
+- Forgiven path isn't charged when the job resumes. The job goes on from where it stopped.
+- Anyone may make an account, but it can't submit jobs until a steward gives it an allowance.
+- Short lines are slowed only for their corners, so a curve that's made of them can cost less than the
+  same curve as an arc.
+- A report is final, whether the machine or a steward sent it. A steward may report their own job.
+- A run's `reported_by` is whoever reported it first. It's left out for runs that were saved before it
+  was recorded.
+- A quote lasts 168 hours from `quoted_at`, even one that was saved before quotes expired. From then
+  on, accepting it gets 409 `quote_expired`, whatever its power or the allowance. A job that was
+  accepted or canceled first gets `wrong_status`, however old it is.
+- A quote whose time is up becomes `expired` within an hour of the server's running. It's then no
+  longer open, and can't be canceled.
+- Shutting out ends an account's sessions, refuses its logins with 403, revokes the machine keys that
+  it made, and cancels its quoted, accepted and stopped jobs. A running job is still reported and
+  charged. If it stops, it stays stopped.
+- Only the head steward shuts out a steward or lets one back in, and nobody does either to themselves.
+- Letting someone back in keeps their allowance, role and charges, and restores no session, key or
+  canceled job. While they're out, stewards can still set their allowance and role, forgive their runs
+  and cancel their jobs.
+- Changing a password ends all of that account's sessions, and leaves its machine keys as they are.
+  Nobody can change or reset another's password.
 - Part of a segment is charged by its share of the segment's length, rounded down. The travel to a
   segment is charged once any of it is cut. Going back to where a job stopped is free.
 - A run that stops short of an earlier one is free, and the job keeps the further place.
@@ -52,7 +66,7 @@ SPEC.md leaves these open. Each has the answer that the service gives today.
 - Lowering an allowance doesn't undo a job that has been accepted.
 - A material with no limit is refused. A lowered limit doesn't stop a run that has begun. It applies
   to every layer of a job that resumes, even those that are already cut.
-- A job's drawing is deleted once it's finished or canceled. Its quote and runs are kept.
+- A job's drawing is deleted once it's finished, canceled or expired. Its quote and runs are kept.
 - Any steward can appoint another, and only the head steward can dismiss one. A steward may set their
   own allowance and forgive their own runs, and a forgiven run shows who forgave it.
 - Dismissing a steward revokes the machine keys that they made, even one that the laser is using. A
@@ -62,4 +76,4 @@ SPEC.md leaves these open. Each has the answer that the service gives today.
   and radii go up to 10 m, and speeds from 0.1 to 10,000 mm/s. The bed's size isn't checked.
 - A member may have 200 open jobs with 250,000 segments between them, and 100,000 jobs in all.
 - When the server's memory is nearly full, new quotes get 507, so that the jobs that it has can still
-  be cut or canceled.
+  be cut or canceled. Quotes still expire then, and an account can still be shut out.
