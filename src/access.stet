@@ -6,7 +6,7 @@ import server/http
 import server/private_rows { Private }
 import server/saved_state { Tx }
 import ./drawing { Layer }
-import ./job { Job }
+import ./job { Job, Reporter }
 import ./meter { Meter }
 import ./state { State }
 
@@ -86,6 +86,11 @@ table may(action: Action, kind: Kind, is_own_job: Bool) -> Bool {
 
 pub fn Viewer.permit(self, action: Action) {
   if not may(action, @kind, false) { fail error.forbidden() }
+}
+
+// How a run names a viewer who may report it.
+pub fn Viewer.as_reporter(self) -> Reporter {
+  if @kind is :machine { :machine } else { :steward(@id) }
 }
 
 // Returns a job that the viewer may act on, to be changed and then passed to `State.save`.

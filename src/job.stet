@@ -22,8 +22,17 @@ pub type Report = finished | stopped(Stop) | fault(Stop)
 pub data Stop { at: Position }
 pub Report is Json { tag = :member("outcome") }
 
+// Who sent a report. A steward is named by their id.
+pub type Reporter = machine | steward(Text)
+
 // A run that has ended. Forgiving it leaves `charge_ms` alone, so its path still counts as metered.
-pub data Run { report: Report, ended_at: Moment, charge_ms: Size, forgiven_by: Text? = none }
+pub data Run {
+  report: Report,
+  ended_at: Moment,
+  charge_ms: Size,
+  forgiven_by: Text? = none,
+  reported_by: Reporter? = none,  // none if the run was saved before this was recorded
+}
 
 pub fn Run.paid_ms(self) -> Size {
   if @forgiven_by is none { @charge_ms } else { 0 }
@@ -155,7 +164,7 @@ pub fn Job.start(edit self) {
 }
 
 // Ends the current run, and charges it for the path that no earlier run had completed.
-pub fn Job.end_run(edit self, job_meter: Meter, report: Report, now: Moment) {
+pub fn Job.end_run(edit self, job_meter: Meter, report: Report, reporter: Reporter, now: Moment) {
   require @is_metered_by(job_meter)
 
   claim succeeds
@@ -184,6 +193,7 @@ pub fn Job.end_run(edit self, job_meter: Meter, report: Report, now: Moment) {
   claim if succeeds {
     @runs.last() is some(run)
       and run.report == report
+      and run.reported_by == reporter
       and run.ended_at == now
       and run.forgiven_by is none
       and (if report is :finished { @status is :finished } else { @status is :stopped })
@@ -200,7 +210,7 @@ pub fn Job.end_run(edit self, job_meter: Meter, report: Report, now: Moment) {
   proof meter.cost_only_grows(job_meter, @reached, reached)
   proof meter.cost_only_grows(job_meter, at, job_meter.end())
   charge_ms = job_meter.cost_to(reached) - @metered_ms()
-  @runs.push(Run { report, ended_at: now, charge_ms })
+  @runs.push(Run { report, ended_at: now, charge_ms, reported_by: reporter })
   @reached = reached
   @status = if report is :finished { :finished } else { :stopped }
 }

@@ -19,7 +19,9 @@ fn stop_at(pass: Size, along_mm: Along) -> Stop {
   Stop { at: Position { layer: 0, pass, segment: 0, along_mm } }
 }
 
-fn Job.report(edit self, report: Report) { @end_run(strip().meter, report, Moment.epoch()) }
+fn Job.report(edit self, report: Report) {
+  @end_run(strip().meter, report, :machine, Moment.epoch())
+}
 
 fn Job.restart(edit self) {
   @resume()

@@ -79,8 +79,22 @@ fn begins_with(runs: [Run], earlier: [Run]) -> Bool {
 
 fn is_same_run(was: Run, now: Run) -> Bool {
   // A new field won't compile until it's listed here.
-  Run { report, ended_at, charge_ms, forgiven_by: _ } = now
-  was.report == report and was.ended_at == ended_at and was.charge_ms == charge_ms
+  Run { report, ended_at, charge_ms, forgiven_by: _, reported_by } = now
+  was.report == report
+    and was.ended_at == ended_at
+    and was.charge_ms == charge_ms
+    and was.reported_by == reported_by
+}
+
+// A new run names whoever is making the change.
+fn names_its_reporter(was: Private<Job>?, now: Private<Job>?, user_id: Str) -> Bool {
+  later = job_in(now) else return true
+  run = later.runs.get(run_count(was)) else return true
+  match run.reported_by {
+    some(:machine) => access.is_machine(user_id)
+    some(:steward(id)) => id == user_id and not access.is_machine(user_id)
+    none => false
+  }
 }
 
 // A job moves along its path only with a new run. That run is dated now, and is charged by the

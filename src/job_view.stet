@@ -1,12 +1,13 @@
 // A job as the API shows it.
 import json { Json }
 import ./access { Entry }
-import ./job { Report, Run, Status }
+import ./job { Report, Reporter, Run, Status }
 import ./meter { Position, Quote }
 
 pub data RunView {
   number: Int,
   report: Report,
+  reported_by: Text?,
   ended_at: Moment,
   charge_ms: Int,
   forgiven_by: Text?,
@@ -54,8 +55,16 @@ fn view_of_run(number: Int, run: Run) -> RunView {
   RunView {
     number,
     report: run.report,
+    reported_by: run.reported_by.map(name_of),
     ended_at: run.ended_at,
     charge_ms: run.charge_ms,
     forgiven_by: run.forgiven_by,
+  }
+}
+
+fn name_of(reporter: Reporter) -> Text {
+  match reporter {
+    :machine => "machine"
+    :steward(id) => id
   }
 }

@@ -58,7 +58,7 @@ fn report_end(
     var entry = access.entry_to(:report, state, viewer, id)
     if entry.job.current_run() == number {
       // allow(slow-guard): checking the meter takes milliseconds for the largest job, once a run.
-      entry.job.end_run(access.meter(state, viewer, id), report, tx.now)
+      entry.job.end_run(access.meter(state, viewer, id), report, viewer.as_reporter(), tx.now)
       state.save(entry)
     } else if error.found(entry.job.ended_run(number)).report != report {
       fail error.conflict("That run has already ended in another way.", code: "already_reported")

@@ -1,8 +1,9 @@
 import runtime
 import tasks
-import server/scenarios { day, wait }
+import server/scenarios { day, kill, wait }
 import ./workshop {
-  accepted_job, ended, enroll, finished, log_in, new_machine, run, strip, with_server,
+  accepted_job, appoint, ended, enroll, finished, id_of, log_in, new_machine, quick_strip, run,
+  strip, with_server,
 }
 
 test "a stopped job pays for what was cut, and resuming it pays for the rest" with scenarios {
@@ -34,6 +35,27 @@ test "a repeated report changes nothing, even once the next run has begun" with 
     expect repeated.int_at("current_run") == 2 and repeated.int_at("charged_ms") == 7504
     expect machine.put("{path}/runs/1", finished).text_at("error") == "already_reported"
     expect machine.put("{path}/runs/{each(0, 3, Int.min_value())}", finished).status() == 404
+  })
+}
+
+test "a run shows who reported it first, even after a restart" with scenarios {
+  with_server(() => {
+    (ann, bo, kim, machine) = (enroll("ann", 120), appoint("bo"), appoint("kim"), new_machine())
+    (path, halfway) = (accepted_job(ann, quick_strip), ended("stopped", 0, 50))
+    _ = machine.post("{path}/start", "")
+    for reporter in [bo, machine, kim] {
+      reply = reporter.put("{path}/runs/1", halfway)
+      expect reply.status() == 200 and reply.text_at("runs.0.reported_by") == id_of("bo")
+    }
+
+    _ = ann.post("{path}/resume", "")
+    expect run(machine, path, finished).text_at("runs.1.reported_by") == "machine"
+    expect bo.put("{path}/runs/2", finished).text_at("runs.1.reported_by") == "machine"
+
+    kill()
+    scenarios.start([])
+    expect ann.get(path).text_at("runs.0.reported_by") == id_of("bo")
+    expect ann.get(path).text_at("runs.1.reported_by") == "machine"
   })
 }
 

@@ -147,6 +147,11 @@ pub State is saved_state.Stored {
     report_rule = tx.keeps_rule("only the machine or a steward ends a run", reported_by_staff)
     proved require report_rule
 
+    reporter_is_named =
+      jobs.all_changes(before.jobs, (_, was, now) => names_its_reporter(was, now, tx.user_id))
+    reporter_rule = tx.keeps_rule("a run names who reported it", reporter_is_named)
+    proved require reporter_rule
+
     past_is_fixed = jobs.all_changes(before.jobs, (_, was, now) => keeps_its_past(was, now))
     past_rule = tx.keeps_rule("a job keeps its runs, and never goes back", past_is_fixed)
     proved require past_rule

@@ -4,7 +4,7 @@
 
 import error
 import ./drawing { Layer }
-import ./job { Report, Stop }
+import ./job { Report, Reporter, Stop }
 import ./meter
 import ./shapes { line }
 
@@ -161,9 +161,9 @@ test "a job isn't started once its limit has been lowered" {
 
 fn State.start(edit self, id: Str) { @force(id, job => job.start()) }
 
-fn State.end_run(edit self, id: Str, report: Report) {
+fn State.end_run(edit self, id: Str, report: Report, reporter: Reporter = :machine) {
   plan = plan_at(80)
-  @force(id, job => job.end_run(plan.meter, report, Moment.epoch()))
+  @force(id, job => job.end_run(plan.meter, report, reporter, Moment.epoch()))
 }
 
 fn stop_at(along_mm: meter.Along) -> Stop {
@@ -224,11 +224,31 @@ test "an ended run stays as it was" {
 
 test "only the machine or a steward ends a run, and its charge counts against the allowance" {
   var before = with_a_running()
-  expect is_allowed(before, each("key:1", "sam"), state => state.end_run("a", :finished))
-  expect not is_allowed(before, "ann", state => state.end_run("a", :finished))
+  expect is_allowed(before, "key:1", state => state.end_run("a", :finished))
+  expect is_allowed(before, "sam", state => state.end_run("a", :finished, :steward("sam")))
+  expect not is_allowed(before, "ann", state => state.end_run("a", :finished, :steward("ann")))
 
   before.end_run("a", :finished)
   expect not is_allowed(before, "ann", state => state.accept("b"))
+}
+
+test "a run names who reported it, and that's never changed" {
+  (user_id, named) = each(
+    ("sam", Reporter.machine),
+    ("sam", Reporter.steward("kim")),
+    ("key:1", Reporter.steward("key:1")),
+  )
+
+  report: Report = :stopped(stop_at(40))
+  var other = with_a_running()
+  other.end_run("a", report, named)
+  expect broken_rule(with_a_running(), user_id, state => state.take_job_from(other))
+    == "a run names who reported it"
+
+  var by_sam = with_a_running()
+  by_sam.end_run("a", report, :steward("sam"))
+  expect broken_rule(by_sam, user_id, state => state.take_job_from(other))
+    == "a job keeps its runs, and never goes back"
 }
 
 test "a run is charged by the job's own meter, at the time that it ends" {
@@ -241,7 +261,7 @@ test "a run is charged by the job's own meter, at the time that it ends" {
   hasty = Meter { ..own, steps: [meter.Step { ..own.steps[0], length: 50_000 }] }
   (used, moment) = each((hasty, Moment.epoch()), (own, Moment.epoch() - 1ms))
   expect rule == broken_rule(with_a_running(), "key:1", state => {
-    state.force("a", job => job.end_run(used, report, moment))
+    state.force("a", job => job.end_run(used, report, :machine, moment))
   })
 }
 

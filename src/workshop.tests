@@ -41,6 +41,13 @@ pub fn enroll(name: Str, minutes: Int) -> TestClient {
   member
 }
 
+// Signs someone up, and makes them a steward.
+pub fn appoint(name: Str) -> TestClient {
+  steward = sign_up(name)
+  expect log_in("sam").put("/members/{id_of(name)}/role", `{"is_steward":true}`).status() == 200
+  steward
+}
+
 // A job that cuts a 100 mm line twice, at 10 mm/s. Each pass takes 10,005 ms, and going back for
 // the second takes 483 ms. At 80% power, wear adds half of each pass, which rounds to 5,003 ms.
 pub fn strip(power: Int) -> Text {
@@ -49,9 +56,21 @@ pub fn strip(power: Int) -> Text {
   `{"name":"strip","material":"plywood","layers":[` + layer + "]}"
 }
 
-// Has a member accept a strip at 80% power, for 30,499 ms, and returns the job's path.
-pub fn accepted_job(member: TestClient) -> Text {
-  path = "/jobs/{member.post("/jobs", strip(80)).text_at("id")}"
+// One pass of that line at 15 mm/s and 50% power. It's quoted at 6,674 ms, and half costs 3,337 ms.
+pub const quick_strip =
+  strip(50).replace(`"speed":10`, `"speed":15`).replace(`"passes":2`, `"passes":1`)
+
+// It's quoted at 30,499 ms.
+const hot_strip = strip(80)
+
+// Has a member get a quote, and returns the job's path.
+pub fn quoted_job(member: TestClient, body: Str) -> Text {
+  "/jobs/{member.post("/jobs", body).text_at("id")}"
+}
+
+// Has a member get a quote and accept it, and returns the job's path.
+pub fn accepted_job(member: TestClient, body: Str = hot_strip) -> Text {
+  path = quoted_job(member, body)
   expect member.post("{path}/accept", "").status() == 200
   path
 }
