@@ -52,7 +52,15 @@ fn not_enrolled() -> error.Error {
   error.new(403, "Ask a steward for an allowance first.", code: "not_enrolled")
 }
 
-data MemberView { id: Text, name: Text, is_steward: Bool, monthly_minutes: Minutes? }
+data MemberView {
+  id: Text,
+  name: Text,
+  is_steward: Bool,
+  monthly_minutes: Minutes?,
+  open_jobs: Int,
+  open_segments: Int,
+}
+
 data MemberPage { members: List<MemberView>, next: Text? }
 MemberView is Json { writes_null = true }
 MemberPage is Json { writes_null = true }
@@ -65,6 +73,8 @@ fn list_members(_: Staff<Text>, request: Request, wanted: Wanted) -> MemberPage 
       name: member.name,
       is_steward: access.is_steward(member.role),
       monthly_minutes: state.allowances.get(member.id)?.monthly_minutes,
+      open_jobs: state.open_job_count(member.id),
+      open_segments: state.open_segment_count(member.id),
     })
 
     MemberPage { members, next: page.next }

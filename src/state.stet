@@ -59,6 +59,14 @@ pub fn State.total_charged(self, member: Str, month: time.YearMonth) -> Size {
   @jobs.sum_by(it => it.charged_ms, (member, month))
 }
 
+pub fn State.open_job_count(self, member: Str) -> Int {
+  @jobs.count_by(it => it.open_segments, member)
+}
+
+pub fn State.open_segment_count(self, member: Str) -> Size {
+  @jobs.sum_by(it => it.open_segments, member)
+}
+
 // Saves a job that has changed. Its plan is large, and goes once there's nothing left to cut.
 pub fn State.save(edit self, entry: access.Entry) {
   @jobs.put(entry.id, Private(entry.member, entry.job))
@@ -193,8 +201,8 @@ pub State is saved_state.Stored {
 
     // A request may break a quota, and then gets 409 with its message.
     is_adding = jobs.size() > before.jobs.size()
-    has_room = jobs.count_by(it => it.open_segments, tx.user_id) <= 200
-      and jobs.sum_by(it => it.open_segments, tx.user_id) <= 250_000
+    has_room =
+      after.open_job_count(tx.user_id) <= 200 and after.open_segment_count(tx.user_id) <= 250_000
 
     tx.guard_rule(
       "a member has at most 200 open jobs, of 250,000 segments in all",
