@@ -128,6 +128,23 @@ pub fn Job.held_ms(self) -> Int {
   if @status.holds_time { @quote.total_ms - @metered_ms() } else { 0 }
 }
 
+const quote_lifetime = 168h
+
+// Only a quote that's waiting to be accepted can expire.
+pub fn Job.expires_at(self) -> Moment? {
+  if @status is :quoted { @quoted_at + quote_lifetime } else { none }
+}
+
+fn Job.is_overdue(self, now: Moment) -> Bool { @expires_at() is some(deadline) and now >= deadline }
+
+pub fn Job.check_in_time(self, now: Moment) {
+  claim fails == (@status is :quoted and now >= @quoted_at + 168h)
+
+  if @is_overdue(now) {
+    fail error.conflict("The quote has expired. Ask for a new one.", code: "quote_expired")
+  }
+}
+
 pub fn Job.fits(self, available_ms: Int) -> Bool { @quote.total_ms <= available_ms }
 
 pub fn Job.accept(edit self, available_ms: Int) {

@@ -16,12 +16,17 @@ fn keeps_quote(was: Private<Job>?, now: Private<Job>?) -> Bool {
   later = job_in(now) else return false
   was?.owner == now?.owner
     and earlier.quote == later.quote
+    and earlier.quoted_at == later.quoted_at
     and earlier.material == later.material
     and earlier.power == later.power
 }
 
 fn becomes(was: Private<Job>?, now: Private<Job>?, status: Status) -> Bool {
   job_in(now)?.status == status and job_in(was)?.status != status
+}
+
+fn is_time_up(row: Private<Job>?, moment: Moment) -> Bool {
+  job_in(row) is some(job) and moment >= job.quoted_at + 168h
 }
 
 table may_move(from: Status, to: Status) -> Bool {

@@ -21,6 +21,7 @@ pub data JobView {
   status: Status,
   quote: Quote,
   quoted_at: Moment,
+  expires_at: Moment?,
   held_ms: Int,
   charged_ms: Int,
   current_run: Int?,
@@ -43,6 +44,7 @@ pub fn view_of(entry: Entry) -> JobView {
     status: job.status,
     quote: job.quote,
     quoted_at: job.quoted_at,
+    expires_at: job.expires_at(),
     held_ms: job.held_ms(),
     charged_ms: job.charged_ms(),
     current_run: job.current_run(),

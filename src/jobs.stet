@@ -101,6 +101,7 @@ fn price(settings: Settings, layers: [Layer]) -> Priced {
 fn accept(caller: SignedIn<Text>, request: Request, id: Str) -> Response {
   database.write(request, caller, (state, tx) => {
     var entry = access.entry_to(:order, state, access.writer_for(tx), id)
+    entry.job.check_in_time(tx.now)
     materials.check_power(state, entry.job)
     entry.job.accept(allowances.balance(state, entry.member, tx.now).available_ms)
     state.save(entry)

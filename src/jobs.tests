@@ -1,6 +1,6 @@
 import tasks
 import server/scenarios { kill, start }
-import ./workshop { enroll, log_in, sign_up, strip, with_server }
+import ./workshop { enroll, log_in, quoted_job, set_clock, sign_up, strip, with_server }
 
 test "a quote shows cutting, travel and wear, and survives a crash" with scenarios {
   with_server(() => {
@@ -101,6 +101,23 @@ test "a quote can't be accepted after its limit is lowered" with scenarios {
     id = ann.post("/jobs", strip(80)).text_at("id")
     expect log_in("sam").put("/materials/plywood", `{"max_power":79}`).status() == 200
     expect ann.post("/jobs/{id}/accept", "").text_at("error") == "power_over_limit"
+  })
+}
+
+test "a quote whose time is up is refused for that, whatever its power or the allowance"
+    with scenarios {
+  with_server(() => {
+    ann = enroll("ann", 1)
+    set_clock("2027-03-02T12:00:00Z")
+    path = quoted_job(ann, strip(80))
+    expect ann.get(path).text_at("expires_at") == "2027-03-09T12:00:00.000Z"
+
+    _ = log_in("sam").put("/materials/plywood", each(`{"max_power":80}`, `{"max_power":79}`))
+    workshop.set_allowance("ann", each(1, 0))
+    set_clock("2027-03-09T12:00:00Z")
+    refused = ann.post("{path}/accept", "")
+    expect refused.status() == 409 and refused.text_at("error") == "quote_expired"
+    expect ann.get("/allowance").int_at("held_ms") == 0
   })
 }
 

@@ -3,6 +3,7 @@
 // The model sees a job's path as pieces of 20 mm, which it prices by hand when the job is quoted.
 // It remembers which pieces have been cut, and keeps a list of what was charged for them.
 import json
+import time
 import server/scenarios { day, kill, Reply, start, TestClient, wait }
 import ./drawing { Layer }
 import ./workshop { enroll, finished, log_in, new_machine, set_allowance, strip, with_server }
@@ -32,6 +33,7 @@ type Step =
   | set_allowance(Member, Minutes)
   | set_settings(WearFactor, Bool)  // and whether travel is slow
   | next_month
+  | four_days
   | crash
 
 type Steps = List<Step> where it.size <= 30
@@ -78,6 +80,7 @@ type ModelJob {
   drawing: Drawing,
   piece_ms: List<Int>,
   status: Status = :quoted,
+  days_old: Int = 0,
   runs: Int = 0,
   cut: Set<Int> = Set(),
 }
@@ -102,7 +105,7 @@ type Charge {
   job: Text,
   member: Member,
   run: Int,
-  month: Int,
+  month: Text,
   ms: Int,
   is_fault: Bool,
   is_forgiven: Bool = false,
@@ -116,7 +119,7 @@ type Model {
   machine: TestClient,
   jobs: List<ModelJob> = [],
   charges: List<Charge> = [],
-  month: Int = 0,
+  days_gone: Int = 0,
   limit: Int = 80,
   wear_factor: Int = 1,
   travel_speed: Int = 300,
@@ -129,13 +132,21 @@ fn outcome(reply: Reply) -> Text {
 
 fn Model.client(self, member: Member) -> TestClient { @accounts[Int(member)].client }
 
+// Such as "2027-03".
+fn Model.month(self) -> Text {
+  first_day = time.parse("2027-03-01T09:00:00Z") else panic("that's a time")
+  time.format(first_day + @days_gone * day).first_bytes(7)
+}
+
 fn Model.is_too_hot(self, drawing: Drawing) -> Bool {
   drawing.strokes().any(stroke => stroke.power > @limit)
 }
 
 fn Model.charged_ms(self, member: Member) -> Int {
   @charges
-    .filter(charge => charge.member == member and charge.month == @month and not charge.is_forgiven)
+    .filter(
+      charge => charge.member == member and charge.month == @month() and not charge.is_forgiven
+    )
     .sum(charge => charge.ms)
 }
 
@@ -172,7 +183,9 @@ fn Model.new_job(self, member: Member, drawing: Drawing) -> ModelJob? {
 // Accepts, resumes or starts a job, which has to be within its limit and have the status `from`.
 fn Model.advance(edit self, slot: Slot, verb: Str, from: Status, to: Status) {
   job = @jobs[slot]
-  expected = if @is_too_hot(job.drawing) {
+  expected = if from is :quoted and job.status is :quoted and job.days_old >= 7 {
+    "quote_expired"
+  } else if @is_too_hot(job.drawing) {
     "power_over_limit"
   } else if job.status != from {
     "wrong_status"
@@ -196,6 +209,7 @@ fn Model.begin(edit self, slot: Slot) {
 
 fn Model.cut(edit self, slot: Slot, reach: Reach, is_fault: Bool) {
   @begin(slot)
+  month = @month()
   edit job = @jobs[slot]
   pieces = job.piece_ms.size * reach / 25
   reply = @machine.put("{job.path}/runs/{job.runs + 1}", job.report(pieces, is_fault))
@@ -214,7 +228,7 @@ fn Model.cut(edit self, slot: Slot, reach: Reach, is_fault: Bool) {
     job: job.path,
     member: job.member,
     run: job.runs,
-    month: @month,
+    month,
     ms,
     is_fault: is_fault and job.status is :stopped,
   })
@@ -251,6 +265,14 @@ fn Model.replace(edit self, slot: Slot, member: Member, drawing: Drawing) {
   if @new_job(member, drawing) is some(quoted) { @jobs[slot] = quoted }
 }
 
+fn Model.pass_days(edit self, days: Int) {
+  wait(days * day)
+  @days_gone += days
+  for edit job in @jobs { job.days_old += days }
+  for member in Member.all { @accounts[Int(member)].client = log_in(member.name) }
+  @sam = log_in("sam")
+}
+
 fn Model.take_step(edit self, step: Step) {
   match step {
     :accept(slot) => @accept(slot)
@@ -281,13 +303,8 @@ fn Model.take_step(edit self, step: Step) {
         .put("travel_speed", @travel_speed)
       expect outcome(@sam.patch("/settings", body.finish())) == "ok"
     }
-    // The scene begins on the first of a month, and 31 days lead to the next for years to come.
-    :next_month => {
-      wait(31 * day)
-      @month += 1
-      for member in Member.all { @accounts[Int(member)].client = log_in(member.name) }
-      @sam = log_in("sam")
-    }
+    :next_month => @pass_days(31)
+    :four_days => @pass_days(4)
     :crash => {
       kill()
       start([])
@@ -391,5 +408,24 @@ test "a panel keeps its price through faults, new settings, a new month and a cu
     :accept(1),
     :cut(1, 13, true),
     :replace(1, :ann, :panel),
+  ])
+}
+
+test "of a quote and jobs that are accepted, running and stopped, only the quote runs out of time"
+    with scenarios {
+  follow([
+    :cut(0, 7, false),
+    :begin(1),
+    :set_allowance(:ann, 3),
+    :four_days,
+    :four_days,
+    :accept(3),
+    :accept(2),
+    :cut(0, 25, false),
+    :cut(1, 25, false),
+    :cut(2, 25, false),
+    :replace(3, :ann, :strip),
+    :four_days,
+    :accept(3),
   ])
 }

@@ -131,6 +131,23 @@ pub State is saved_state.Stored {
     status_rule = tx.keeps_rule("a job is accepted, started and charged in that order", in_order)
     proved require status_rule
 
+    dated_now = jobs.all_changes(before.jobs, (_, was, now) => {
+      was is not none or job_in(now)?.quoted_at == tx.now
+    })
+
+    date_rule = tx.keeps_rule("a quote is dated when it's made", dated_now)
+    proved require date_rule
+
+    accepted_in_time = jobs.all_changes(before.jobs, (_, was, now) => {
+      not (job_in(was)?.status == :quoted
+        and becomes(was, now, :accepted)
+        and is_time_up(was, tx.now))
+    })
+
+    deadline_rule =
+      tx.keeps_rule("a quote is accepted only before its time is up", accepted_in_time)
+    proved require deadline_rule
+
     quoted_from_plan = jobs.all_changes(before.jobs, (id, was, now) => {
       was is not none or after.is_quoted_from_plan(id, now)
     })

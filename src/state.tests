@@ -8,10 +8,16 @@ import ./job { Report, Reporter, Stop }
 import ./meter
 import ./shapes { line }
 
-// Returns the first rule that refuses this edit by `user_id`. Sam is the only steward.
-fn broken_rule(before: State, user_id: Str, make_edit: fn(edit State)) -> Text? {
+// Returns the first rule that refuses this edit by `user_id`. Sam is the only steward. Jobs are
+// quoted at the epoch, so `age` is how old they are at the edit.
+fn broken_rule(
+  before: State,
+  user_id: Str,
+  make_edit: fn(edit State),
+  age: Duration = 0s,
+) -> Text? {
   role = if user_id == "sam" { access.steward_role } else { 0 }
-  var after = copy before, tx = saved_state.fake_tx(user_id, Moment.epoch(), role)
+  var after = copy before, tx = saved_state.fake_tx(user_id, Moment.epoch() + age, role)
   make_edit(edit after)
   saved_state.run_rules(before, after, edit tx)
   tx.broken_rule.map(rule => "{rule.text()}")
@@ -135,6 +141,23 @@ test "a quote isn't accepted once its limit has been lowered" {
   var before = with_quotes()
   before.materials.put("plywood", Material { max_power: 79 })
   expect not is_allowed(before, "ann", state => state.accept("a"))
+}
+
+test "a quote is dated when it's made, and keeps that date" {
+  postdated = Private("ann", Job("strip", "plywood", plan_at(80), Moment.epoch() + 1ms))
+  expect "a quote is dated when it's made" == broken_rule(workshop(), "ann", state => {
+    state.submit("a", "ann", 80)
+    state.jobs.put("a", postdated)
+  })
+
+  expect broken_rule(with_quotes(), "ann", state => state.jobs.put("a", postdated))
+    == "a job keeps its member and its quote"
+}
+
+test "a quote is accepted only before its time is up" {
+  expect broken_rule(with_quotes(), "ann", state => state.accept("a"), age: 168h - 1ms) is none
+  expect broken_rule(with_quotes(), "ann", state => state.accept("a"), age: each(168h, 1_000_000h))
+    == "a quote is accepted only before its time is up"
 }
 
 test "time is held only if it fits the allowance" {

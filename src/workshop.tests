@@ -1,5 +1,6 @@
 // Helpers for the scenes, which run the real server on a simulated network, disk and clock.
 import json
+import time
 import server/scenarios { Reply, TestClient, anonymous, as_user }
 import ./main
 
@@ -9,6 +10,12 @@ pub fn with_server(scene: fn()) {
     expect log_in("sam").put("/materials/plywood", `{"max_power":80}`).status() == 200
     scene()
   })
+}
+
+// Sets the server's clock, without letting any time pass.
+pub fn set_clock(to: Str) {
+  wanted = time.parse(to) else panic("that's a time")
+  scenarios.move_clock(wanted - Moment.from_ms(scenarios.checkpoint().at))
 }
 
 pub fn sign_up(name: Str) -> TestClient {
