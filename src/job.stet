@@ -15,6 +15,7 @@ pub table Status | is_open: Bool | holds_time: Bool {
   stopped        | true          | true
   finished       | false         | false
   canceled       | false         | false
+  expired        | false         | false
 }
 
 // How a run ended. It's `stopped` if someone chose to stop it, and `fault` if the machine failed.
@@ -135,14 +136,21 @@ pub fn Job.expires_at(self) -> Moment? {
   if @status is :quoted { @quoted_at + quote_lifetime } else { none }
 }
 
-fn Job.is_overdue(self, now: Moment) -> Bool { @expires_at() is some(deadline) and now >= deadline }
-
+// Fails once a quote's time is up, whether or not its status says so yet.
 pub fn Job.check_in_time(self, now: Moment) {
-  claim fails == (@status is :quoted and now >= @quoted_at + 168h)
+  claim fails == (@status is :expired or (@status is :quoted and now >= @quoted_at + 168h))
 
-  if @is_overdue(now) {
+  if @status is :expired or (@expires_at() is some(deadline) and now >= deadline) {
     fail error.conflict("The quote has expired. Ask for a new one.", code: "quote_expired")
   }
+}
+
+pub fn Job.expire(edit self) {
+  claim succeeds == (old @status is :quoted)
+  claim if succeeds { @status is :expired }
+
+  if @status is not :quoted { fail @wrong_status() }
+  @status = :expired
 }
 
 pub fn Job.fits(self, available_ms: Int) -> Bool { @quote.total_ms <= available_ms }

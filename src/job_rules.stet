@@ -31,6 +31,7 @@ fn is_time_up(row: Private<Job>?, moment: Moment) -> Bool {
 
 table may_move(from: Status, to: Status) -> Bool {
   :quoted or :stopped | :accepted or :canceled => true
+  :quoted             | :expired               => true
   :accepted           | :running or :canceled  => true
   :running            | :stopped or :finished  => true
   _                   | _                      => false
@@ -68,6 +69,10 @@ fn State.allows_power(self, row: Private<Job>?) -> Bool {
 }
 
 fn run_count(row: Private<Job>?) -> Int { job_in(row)?.runs.size else 0 }
+
+fn has_same_runs(was: Private<Job>?, now: Private<Job>?) -> Bool {
+  job_in(was) is some(earlier) and job_in(now) is some(later) and earlier.runs == later.runs
+}
 
 // An ended run stays as it was, apart from being forgiven.
 fn keeps_its_past(was: Private<Job>?, now: Private<Job>?) -> Bool {

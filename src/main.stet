@@ -13,6 +13,7 @@ import server/saved_state
 import ./access
 import ./accounts
 import ./allowances
+import ./expiry
 import ./faults
 import ./jobs
 import ./machine_keys
@@ -35,6 +36,7 @@ fn add_routes(edit router: http.Router<Text>) {
   machine_settings.add_routes(edit router)
   materials.add_routes(edit router)
   runs.add_routes(edit router)
+  expiry.add_task(edit router)
   router.health("/healthz", () => true)
 }
 

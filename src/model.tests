@@ -72,7 +72,7 @@ fn Drawing.strokes(self) -> List<Stroke> {
   }
 }
 
-type Status = quoted | accepted | running | stopped | finished | canceled
+type Status = quoted | accepted | running | stopped | finished | canceled | expired
 
 type ModelJob {
   path: Text,
@@ -86,7 +86,7 @@ type ModelJob {
 }
 
 fn ModelJob.held_ms(self) -> Int {
-  if @status is :quoted | :finished | :canceled { return 0 }
+  if @status is :quoted | :finished | :canceled | :expired { return 0 }
   @piece_ms.sum() - @cut.keys().sum(piece => @piece_ms[piece])
 }
 
@@ -183,7 +183,7 @@ fn Model.new_job(self, member: Member, drawing: Drawing) -> ModelJob? {
 // Accepts, resumes or starts a job, which has to be within its limit and have the status `from`.
 fn Model.advance(edit self, slot: Slot, verb: Str, from: Status, to: Status) {
   job = @jobs[slot]
-  expected = if from is :quoted and job.status is :quoted and job.days_old >= 7 {
+  expected = if from is :quoted and job.status is :expired {
     "quote_expired"
   } else if @is_too_hot(job.drawing) {
     "power_over_limit"
@@ -268,7 +268,11 @@ fn Model.replace(edit self, slot: Slot, member: Member, drawing: Drawing) {
 fn Model.pass_days(edit self, days: Int) {
   wait(days * day)
   @days_gone += days
-  for edit job in @jobs { job.days_old += days }
+  for edit job in @jobs {
+    job.days_old += days
+    if job.status is :quoted and job.days_old >= 7 { job.status = :expired }
+  }
+
   for member in Member.all { @accounts[Int(member)].client = log_in(member.name) }
   @sam = log_in("sam")
 }
@@ -326,12 +330,13 @@ fn Model.compare(self) {
     shown = @client(job.member).get(job.path)
     paid = @charges.filter(charge => charge.job == job.path and not charge.is_forgiven)
     expect shown.text_at("status") == job.status.name
+    expect shown.contains("expires_at") == (job.status is :quoted)
     expect shown.int_at("quote.total_ms") == job.piece_ms.sum()
     expect shown.int_at("charged_ms") == paid.sum(charge => charge.ms)
 
     // The machine is given the drawing that was quoted, for as long as it may be cut.
     given = @machine.get("{job.path}/layers")
-    if job.status is :finished | :canceled {
+    if job.status is :finished | :canceled | :expired {
       expect outcome(given) == "not_found"
     } else {
       expect layers_in(given.body) == layers_in(job.drawing.body())

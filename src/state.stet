@@ -25,6 +25,7 @@ pub data JobIndexes {
   charged_ms: store.Index<(Text, time.YearMonth)>,  // by member and month
   queue: store.Index<Text>,                         // by id
   forgivable: store.Index<Text>,                    // by id
+  expires: store.Due,
 }
 
 pub JobIndexes is store.Indexes<Text, Private<Job>> {
@@ -35,6 +36,7 @@ pub JobIndexes is store.Indexes<Text, Private<Job>> {
     if job.status.holds_time { @held_ms.add_amount(stored.owner, job.held_ms()) }
     if job.status is :accepted | :running { @queue.add(id) }
     if job.runs.any(run => run.is_forgivable()) { @forgivable.add(id) }
+    @expires.add(job.expires_at())
     for run in job.runs {
       @charged_ms.add_amount((stored.owner, month_of(run.ended_at)), run.paid_ms())
     }
@@ -147,6 +149,21 @@ pub State is saved_state.Stored {
     deadline_rule =
       tx.keeps_rule("a quote is accepted only before its time is up", accepted_in_time)
     proved require deadline_rule
+
+    expired_when_due = jobs.all_changes(before.jobs, (_, was, now) => {
+      is_time_up(was, tx.now) or not becomes(was, now, :expired)
+    })
+
+    expiry_rule = tx.keeps_rule("a quote expires only once its time is up", expired_when_due)
+    proved require expiry_rule
+
+    runs_are_untouched = jobs.all_changes(before.jobs, (_, was, now) => {
+      not (becomes(was, now, :expired) or becomes(was, now, :canceled)) or has_same_runs(was, now)
+    })
+
+    closing_rule =
+      tx.keeps_rule("expiring or canceling a job changes none of its runs", runs_are_untouched)
+    proved require closing_rule
 
     quoted_from_plan = jobs.all_changes(before.jobs, (id, was, now) => {
       was is not none or after.is_quoted_from_plan(id, now)

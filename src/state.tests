@@ -238,6 +238,32 @@ test "a running job isn't canceled or queued again without a run to charge" {
     == "a job is accepted, started and charged in that order"
 }
 
+fn State.expire(edit self, id: Str) { @force(id, job => job.expire()) }
+
+test "a quote expires only once its time is up" {
+  expect broken_rule(with_quotes(), "ann", state => state.expire("a"), age: 168h) is none
+  expect broken_rule(with_quotes(), "ann", state => state.expire("a"), age: 168h - 1ms)
+    == "a quote expires only once its time is up"
+}
+
+test "a job that has been accepted never expires" {
+  var expired = with_quotes(), accepted = with_quotes()
+  expired.expire("a")
+  accepted.accept("a")
+  for before in [accepted, with_a_running(), with_a_ended(:stopped(stop_at(40)))] {
+    expect broken_rule(before, "ann", state => state.take_job_from(expired), age: 169h)
+      == "a job is accepted, started and charged in that order"
+  }
+}
+
+test "canceling a job changes none of its runs" {
+  expect "expiring or canceling a job changes none of its runs"
+    == broken_rule(with_a_ended(:fault(stop_at(40))), "sam", state => {
+      state.force("a", job => job.forgive(1, "sam"))
+      state.force("a", job => job.cancel())
+    })
+}
+
 test "an ended run stays as it was" {
   other = with_a_ended(each(:stopped(stop_at(39)), :stopped(stop_at(41)), :fault(stop_at(40))))
   before = with_a_ended(:stopped(stop_at(40)))

@@ -4,7 +4,7 @@ part of state
 
 spec fn State.is_valid(self) -> Bool {
   every id: Text {
-    if job_in(@jobs.row(id)) is some(job) and job.status is not :finished | :canceled {
+    if job_in(@jobs.row(id)) is some(job) and job.status is not :finished | :canceled | :expired {
       @plans.row(id) is some(stored) and plan_in(stored) is some(plan) and agrees_with(job, plan)
     }
   }

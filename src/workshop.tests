@@ -27,14 +27,19 @@ pub fn log_in(name: Str) -> TestClient {
     .with_login(anonymous().post("/login", "name={name}&password={name}+password", :form))
 }
 
-pub fn id_of(name: Str) -> Text {
+// An account as `GET /members` shows it.
+pub fn account_of(name: Str) -> json.Doc {
   listed = log_in("sam").get("/members")
   for i in 0..listed.int_at("members.size") {
-    if listed.text_at("members.{i}.name") == name { return listed.text_at("members.{i}.id") }
+    if listed.text_at("members.{i}.name") == name {
+      return json.parse(listed.json_at("members.{i}"))
+    }
   }
 
   panic("there's no such member")
 }
+
+pub fn id_of(name: Str) -> Text { account_of(name).at("id").text() }
 
 pub fn set_allowance(name: Str, minutes: Int) {
   body = json.object().put("monthly_minutes", minutes).finish()
