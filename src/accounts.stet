@@ -1,15 +1,18 @@
-// Signing up, logging in and out, and appointing stewards.
+// Signing up, logging in and out, appointing stewards, and shutting accounts out.
+import error
 import json { Json }
 import server/http { Anyone, NoLimit, Request, Response, SignedIn, Staff }
 import server/members
 import server/verbs { Verbs }
 import ./access
+import ./jobs
 import ./machine_keys
 import ./state { database }
 
 pub fn add_routes(edit router: http.Router<Text>) {
   router.write("POST /logout", log_out)
   router.write("PUT /members/:id/role", set_role)
+  router.write("PUT /members/:id/access", set_access)
 
   // These hash a password, so they get a longer time limit.
   router.with(members.slow, group => {
@@ -39,6 +42,27 @@ fn set_role(steward: Staff<Text>, request: Request, id: Str, new: NewRole) -> Re
     role = if new.is_steward { access.steward_role } else { 0 }
     members.set_role(edit tx, id, role, members.as_staff(steward), database)
     if not new.is_steward { machine_keys.revoke_made_by(edit tx, id) }
+    http.json_of(200, new)
+  })
+}
+
+data NewAccess is Json { shut_out: Bool }
+
+// As with a role, a steward can do this only to someone of a lower one.
+fn set_access(steward: Staff<Text>, request: Request, id: Str, new: NewAccess) -> Response {
+  database.write(request, steward, (state, tx) => {
+    tx.allow_when_full()  // This member's quotes may be what filled the memory.
+    was_shut_out = error.found(tx.members.get(id)).disabled
+    if new.shut_out {
+      members.disable(edit tx, id, members.as_staff(steward), database)
+      machine_keys.revoke_made_by(edit tx, id)
+
+      // A job that was running stays stopped if it stops, even if this request is repeated.
+      if not was_shut_out { jobs.cancel_waiting(edit state, tx, id) }
+    } else {
+      members.enable(edit tx, id, members.as_staff(steward), database)
+    }
+
     http.json_of(200, new)
   })
 }

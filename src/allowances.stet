@@ -56,6 +56,7 @@ data MemberView {
   id: Text,
   name: Text,
   is_steward: Bool,
+  shut_out: Bool,
   monthly_minutes: Minutes?,
   open_jobs: Int,
   open_segments: Int,
@@ -72,6 +73,7 @@ fn list_members(_: Staff<Text>, request: Request, wanted: Wanted) -> MemberPage 
       id: member.id,
       name: member.name,
       is_steward: access.is_steward(member.role),
+      shut_out: member.disabled,
       monthly_minutes: state.allowances.get(member.id)?.monthly_minutes,
       open_jobs: state.open_job_count(member.id),
       open_segments: state.open_segment_count(member.id),

@@ -25,6 +25,10 @@ fn becomes(was: Private<Job>?, now: Private<Job>?, status: Status) -> Bool {
   job_in(now)?.status == status and job_in(was)?.status != status
 }
 
+fn goes_ahead(was: Private<Job>?, now: Private<Job>?) -> Bool {
+  becomes(was, now, :quoted) or becomes(was, now, :accepted) or becomes(was, now, :running)
+}
+
 fn is_time_up(row: Private<Job>?, moment: Moment) -> Bool {
   job_in(row) is some(job) and moment >= job.quoted_at + 168h
 }

@@ -5,6 +5,7 @@ import json { Json }
 import server/config
 import server/http { Created, Reply, Request, Response, SignedIn }
 import server/private_rows { Private }
+import server/saved_state { Tx }
 import server/verbs { Verbs }
 import ./access { Entry }
 import ./allowances { Balance }
@@ -15,7 +16,7 @@ import ./machine_keys { open_to_machine }
 import ./materials { MaterialName }
 import ./paging { Wanted }
 import ./pricing { NoLength, Settings }
-import ./state { database }
+import ./state { database, State }
 
 pub fn add_routes(edit router: http.Router<Text>) {
   router.read("GET /jobs", list)
@@ -126,6 +127,17 @@ fn cancel(caller: SignedIn<Text>, request: Request, id: Str) -> Response {
     state.save(entry)
     http.json_of(200, view_of(entry))
   })
+}
+
+// Cancels each of a member's open jobs that isn't running.
+pub fn cancel_waiting(edit state: State, tx: Tx, member: Str) {
+  viewer = access.writer_for(tx)
+  for id in state.jobs.all_with_key(it => it.open_segments, member).keys() {
+    var entry = access.entry_to(:cancel, state, viewer, id)
+    if entry.job.status is :running { continue }
+    entry.job.cancel()
+    state.save(entry)
+  }
 }
 
 // The caller's own jobs, newest first.

@@ -1,5 +1,5 @@
 // The keys with which the machine signs in. The steward who made one may have kept a copy, so it
-// lasts only until they're dismissed.
+// lasts only until they're dismissed or shut out.
 import error
 import json { Json }
 import server/account

@@ -1,7 +1,7 @@
 import tasks
-import server/scenarios { as_user, kill, Reply, start, TestClient }
+import server/scenarios { as_user, kill, start, TestClient }
 import ./workshop {
-  accepted_job, enroll, finished, id_of, log_in, new_machine, sign_up, strip, with_server,
+  accepted_job, enroll, finished, id_of, log_in, make_key, new_machine, sign_up, strip, with_server,
 }
 
 test "only a steward with their password makes a key" with scenarios {
@@ -59,13 +59,6 @@ type Person = bo | kim
 type Event = appoint(Person) | dismiss(Person) | make_key(Person) | crash
 type Events = List<Event> where it.size <= 12
 type HeldKey { maker: Person, client: TestClient, is_from_this_term: Bool = true }
-
-fn make_key(maker: TestClient, name: Str) -> Reply {
-  maker.post(
-    "/machine-keys",
-    json.object().put("label", name).put("password", "{name} password").finish(),
-  )
-}
 
 test "whatever someone got as a steward works until they're dismissed, and no longer" (
   events: Events,

@@ -173,10 +173,7 @@ pub State is saved_state.Stored {
     proved require drawing_rule
 
     within_limit = jobs.all_changes(before.jobs, (_, was, now) => {
-      after.allows_power(now)
-        or not (becomes(was, now, :quoted)
-          or becomes(was, now, :accepted)
-          or becomes(was, now, :running))
+      after.allows_power(now) or not goes_ahead(was, now)
     })
 
     power_rule =
@@ -232,6 +229,15 @@ pub State is saved_state.Stored {
     totals_follow =
       jobs.all_changes(before.jobs, (_, _, now) => totals_follow_jobs(before, after, now))
     tx.guard_rule("a member's totals add up their jobs", totals_follow)
+
+    // So is this, since it rests on the library's sign-in.
+    member_is_let_in = jobs.all_changes(before.jobs, (_, was, now) => {
+      not (goes_ahead(was, now)
+        and now is some(row)
+        and tx.members.get(row.owner)?.disabled == true)
+    })
+
+    tx.guard_rule("no job goes ahead while its member is shut out", member_is_let_in)
 
     // A request may break a quota, and then gets 409 with its message.
     is_adding = jobs.size() > before.jobs.size()

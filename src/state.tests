@@ -3,6 +3,7 @@
 // which only a slip in `JobIndexes` can break.
 
 import error
+import server/members
 import ./drawing { Layer }
 import ./job { Report, Reporter, Stop }
 import ./meter
@@ -216,6 +217,26 @@ test "only the machine starts a job" {
   before.accept("a")
   expect is_allowed(before, "key:1", state => state.start("a"))
   expect not is_allowed(before, each("ann", "sam"), state => state.start("a"))
+}
+
+test "no job goes ahead while its member is shut out" {
+  var before = with_quotes(), after = with_a_running()
+  before.accept("a")
+  var tx = saved_state.fake_tx("key:1", Moment.epoch())
+  member = members.add_account(edit tx, "ann", members.no_password(), database).id
+  before.give_job_to(member)
+  after.give_job_to(member)
+  saved_state.run_rules(before, after, edit tx)
+  expect tx.broken_rule is none
+
+  members.disable(edit tx, member, members.allowed_by_app(), database)
+  saved_state.run_rules(before, after, edit tx)
+  expect tx.broken_rule.map(rule => "{rule.text()}")
+    == "no job goes ahead while its member is shut out"
+}
+
+fn State.give_job_to(edit self, member: Str) {
+  @jobs.put("a", Private(member, job_in(@jobs.get("a")) else panic("the test made that job")))
 }
 
 test "only its member or a steward cancels a job" {

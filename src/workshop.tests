@@ -22,9 +22,12 @@ pub fn sign_up(name: Str) -> TestClient {
   as_user(name).with_login(anonymous().post("/join", "name={name}&password={name}+password", :form))
 }
 
+pub fn try_password(name: Str, password: Str) -> Reply {
+  anonymous().post("/login", "name={name}&password={password.percent_encode()}", :form)
+}
+
 pub fn log_in(name: Str) -> TestClient {
-  as_user(name)
-    .with_login(anonymous().post("/login", "name={name}&password={name}+password", :form))
+  as_user(name).with_login(try_password(name, "{name} password"))
 }
 
 // An account as `GET /members` shows it.
@@ -85,6 +88,13 @@ pub fn accepted_job(member: TestClient, body: Str = hot_strip) -> Text {
   path = quoted_job(member, body)
   expect member.post("{path}/accept", "").status() == 200
   path
+}
+
+pub fn make_key(maker: TestClient, name: Str) -> Reply {
+  maker.post(
+    "/machine-keys",
+    json.object().put("label", name).put("password", "{name} password").finish(),
+  )
 }
 
 pub fn new_machine() -> TestClient {
