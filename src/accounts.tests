@@ -1,6 +1,6 @@
 import runtime
 import tasks
-import server/scenarios { as_user, kill, start }
+import server/scenarios { as_user, kill, Reply, start, TestClient }
 import ./workshop {
   accepted_job, account_of, ended, enroll, finished, id_of, make_key, new_machine, quick_strip,
   quoted_job, run, sign_up, try_password, with_server,
@@ -170,6 +170,62 @@ test "nothing that races with shutting out leaves a session, a key or a waiting 
     expect sam.put(bo_access, let_in).status() == 200
     if replies[2].status() == 200 {
       expect as_user("bo").with_login(replies[2]).get("/jobs").status() == 401
+    }
+  })
+}
+
+fn send_passwords(client: TestClient, current: Str, wanted: Str) -> Reply {
+  body = json.object().put("old_password", current).put("new_password", wanted)
+  client.post("/password", body.finish())
+}
+
+test "a new password ends every session, and outlasts a restart" with scenarios {
+  with_server(() => {
+    sessions = [enroll("ann", 120), workshop.log_in("ann")]
+    expect send_passwords(sessions[0], "a bad guess", "a better one").status() == 403
+    expect send_passwords(sessions[0], "ann password", each("short", "password")).status() == 400
+    for session in sessions { expect session.get("/allowance").status() == 200 }
+
+    changed = send_passwords(sessions[0], "ann password", "a better one")
+    expect changed.status() == 200
+    for session in sessions { expect session.get("/allowance").status() == 401 }
+    expect as_user("ann").with_login(changed, token_at: "token").get("/allowance").status() == 200
+
+    kill()
+    start([])
+    expect try_password("ann", "ann password").status() == 401
+    expect try_password("ann", "a better one").status() == 200
+  })
+}
+
+test "the head steward's new password keeps their keys, and the setting doesn't undo it"
+    with scenarios {
+  with_server(() => {
+    (sam, machine) = (workshop.log_in("sam"), new_machine())
+    expect send_passwords(machine, "sam password", "a better one").status() == 401
+    expect send_passwords(sam, "sam password", "a better one").status() == 200
+
+    kill()
+    start([])
+    expect machine.get("/queue").status() == 200
+    expect try_password("sam", "sam password").status() == 401
+    expect try_password("sam", "a better one").status() == 200
+  })
+}
+
+test "a login that races with a new password doesn't outlast it" with scenarios {
+  with_server(() => {
+    ann = sign_up("ann")
+    delay = each(0ms, 5ms, 10ms, 20ms, 50ms)
+    replies = simulate(only: [], () => tasks.map_index(2, i => {
+      if i == 0 { return send_passwords(ann, "ann password", "a better one") }
+      scenarios.wait(delay)
+      try_password("ann", "ann password")
+    }))
+
+    expect replies[0].status() == 200
+    if replies[1].status() == 200 {
+      expect as_user("thief").with_login(replies[1]).get("/jobs").status() == 401
     }
   })
 }

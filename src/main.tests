@@ -1,4 +1,5 @@
 // Tests of the whole server, which find each route by themselves.
+import json
 import server/access_test { Customer }
 import server/request_search
 import server/scenarios { anonymous }
@@ -6,7 +7,10 @@ import server/two_worlds
 import ./workshop { accepted_job, ended, enroll, log_in, new_machine, run, strip, with_server }
 
 fn set_up_customer(name: Str) -> Customer {
-  (member, spare, sam) = (enroll(name, 2), log_in(name), log_in("sam"))
+  password = "{name} password"
+  passwords = json.object().put("old_password", password).put("new_password", password)
+  _ = enroll(name, 2).post("/password", passwords.finish())
+  (member, spare, sam) = (log_in(name), log_in(name), log_in("sam"))
   _ = sam.put("/materials/felt", `{"max_power":20}`)
   _ = member.post("/jobs", strip(50).replace("strip", name))
   machine = new_machine()
