@@ -6,7 +6,9 @@ import json
 import time
 import server/scenarios { day, kill, Reply, start, TestClient, wait }
 import ./drawing { Layer }
-import ./workshop { enroll, finished, log_in, new_machine, set_allowance, strip, with_server }
+import ./workshop {
+  enroll, finished, id_of, log_in, new_machine, set_allowance, strip, with_server,
+}
 
 type Member = ann | bo
 type Drawing = strip | panel
@@ -29,6 +31,7 @@ type Step =
   | forgive(Slot, RunNumber)
   | replace(Slot, Member, Drawing)  // cancel, and get a new quote
   | meddle(Slot)                    // the other member tries to order it and to cancel it
+  | shut_out(Member)                // and let back in, once the machine has tried their jobs
   | set_limit(Limit)
   | set_allowance(Member, Minutes)
   | set_settings(WearFactor, Bool)  // and whether travel is slow
@@ -265,6 +268,20 @@ fn Model.replace(edit self, slot: Slot, member: Member, drawing: Drawing) {
   if @new_job(member, drawing) is some(quoted) { @jobs[slot] = quoted }
 }
 
+fn Model.shut_out(edit self, member: Member) {
+  path = "/members/{id_of(member.name)}/access"
+  expect outcome(@sam.put(path, `{"shut_out":true}`)) == "ok"
+  for edit job in @jobs {
+    if job.member != member { continue }
+    if job.status is :quoted | :accepted | :stopped { job.status = :canceled }
+    expect outcome(@machine.post("{job.path}/start", "")) != "ok"
+  }
+
+  expect outcome(@sam.put(path, `{"shut_out":false}`)) == "ok"
+  expect @client(member).get("/jobs").status() == 401
+  @accounts[Int(member)].client = log_in(member.name)
+}
+
 fn Model.pass_days(edit self, days: Int) {
   wait(days * day)
   @days_gone += days
@@ -288,6 +305,7 @@ fn Model.take_step(edit self, step: Step) {
       other = @client(if @jobs[slot].member is :ann { :bo } else { :ann })
       expect outcome(other.post("{@jobs[slot].path}/{verb}", "")) == "not_found"
     }
+    :shut_out(member) => @shut_out(member)
     :set_limit(limit) => {
       body = json.object().put("max_power", limit.power).finish()
       expect outcome(@sam.put("/materials/plywood", body)) == "ok"
@@ -432,5 +450,20 @@ test "of a quote and jobs that are accepted, running and stopped, only the quote
     :replace(3, :ann, :strip),
     :four_days,
     :accept(3),
+  ])
+}
+
+test "shutting one member out leaves the other's jobs, and faults can still be forgiven"
+    with scenarios {
+  follow([
+    :cut(0, 7, true),
+    :cut(1, 7, false),
+    :begin(2),
+    :shut_out(:ann),
+    :forgive(0, 1),
+    :cut(2, 9, false),
+    :cut(1, 25, false),
+    :shut_out(:bo),
+    :shut_out(:ann),
   ])
 }
