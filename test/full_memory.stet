@@ -1,5 +1,5 @@
 // Has members ask for quotes until there's no room for another. The jobs that were accepted before
-// then must still run, and canceling one must still work.
+// then must still run, and canceling one or shutting a member out must still work.
 import exec
 import json
 import settings
@@ -18,8 +18,7 @@ fn new_member(sam: web.Client, name: Str) -> web.Client {
   }
 }
 
-fn fill_with_quotes(sam: web.Client) {
-  members = List.filled_by(12, i => new_member(sam, "member{i}"))
+fn fill_with_quotes(members: [web.Client]) {
   for segment_count in [50_000, 5000, 200, 1] {
     job = large_job(segment_count)
     for member in members {
@@ -34,12 +33,21 @@ fn accepted_job(sam: web.Client) -> Text {
   id
 }
 
+fn shut_out_largest(sam: web.Client) {
+  listed = call(sam, "GET", "/members", "", 200)
+  accounts =
+    listed.at("members").items().map(it => (it.at("open_segments").int(), copy it.at("id").text()))
+  (_, id) = accounts.max() else panic("there are members")
+  _ = call(sam, "PUT", "/members/{id}/access", `{"shut_out":true}`, 200)
+}
+
 fn main() {
   server = start([exec.EnvVar { name: "STET_MEMORY", value: "256M" }])
   (sam, machine) = set_up()
   (to_cut, to_cancel) = (accepted_job(sam), accepted_job(sam))
   latecomer = new_member(sam, "latecomer")
-  fill_with_quotes(sam)
+  members = List.filled_by(12, i => new_member(sam, "member{i}"))
+  fill_with_quotes(members)
   _ = call(latecomer, "POST", "/jobs", large_job(1), 507)
 
   _ = call(machine, "POST", "/jobs/{to_cut}/start", "", 200)
@@ -52,6 +60,12 @@ fn main() {
   _ = call(machine, "PUT", "/jobs/{to_cut}/runs/2", `{"outcome":"finished"}`, 200)
 
   // Those two drawings are gone, which makes room again.
+  _ = call(latecomer, "POST", "/jobs", large_job(1), 201)
+
+  // So does shutting out the two members who have the most segments.
+  fill_with_quotes(members)
+  _ = call(latecomer, "POST", "/jobs", large_job(1), 507)
+  for _ in 0..2 { shut_out_largest(sam) }
   _ = call(latecomer, "POST", "/jobs", large_job(1), 201)
   if exec.stop(server, :term, 10s) is not :exited(0) { panic("the server didn't stop cleanly") }
 }
