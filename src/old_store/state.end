@@ -1,0 +1,2 @@
+
+1167345364 9796 22 2 4774
