@@ -189,13 +189,24 @@ fn added_charges(before: State, after: State, member: Str, month: time.YearMonth
   })
 }
 
-// The totals that this job counts toward have moved by as much as their jobs have.
-fn totals_follow_jobs(before: State, after: State, row: Private<Job>?) -> Bool {
-  member = row?.owner else return true
-  job = job_in(row) else return true
-  after.total_held(member) == before.total_held(member) + added_holds(before, after, member)
-    and Set.of(job.runs.map(run => month_of(run.ended_at))).all(month => {
-      after.total_charged(member, month)
-        == before.total_charged(member, month) + added_charges(before, after, member, month)
-    })
+// The totals that the changed jobs count toward have moved by as much as their jobs have. Each is
+// checked only once, since shutting a member out may change 200 jobs that share it.
+fn totals_follow_jobs(before: State, after: State) -> Bool {
+  var months_by_member = Map<Text, Set<time.YearMonth>>()
+  _ = after.jobs.all_changes(before.jobs, (_, _, now) => {
+    if now is some(row) and job_in(row) is some(job) {
+      months_by_member.get_or_insert(row.owner, Set())
+        .extend(job.runs.map(run => month_of(run.ended_at)))
+    }
+
+    true
+  })
+
+  months_by_member.all((member, months) => {
+    after.total_held(member) == before.total_held(member) + added_holds(before, after, member)
+      and months.all(month => {
+        after.total_charged(member, month)
+          == before.total_charged(member, month) + added_charges(before, after, member, month)
+      })
+  })
 }

@@ -226,9 +226,7 @@ pub State is saved_state.Stored {
 
     tx.guard_rule("a change's holds fit the allowance together", holds_fit)
 
-    totals_follow =
-      jobs.all_changes(before.jobs, (_, _, now) => totals_follow_jobs(before, after, now))
-    tx.guard_rule("a member's totals add up their jobs", totals_follow)
+    tx.guard_rule("a member's totals add up their jobs", totals_follow_jobs(before, after))
 
     // So is this, since it rests on the library's sign-in.
     member_is_let_in = jobs.all_changes(before.jobs, (_, was, now) => {
