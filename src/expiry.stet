@@ -21,6 +21,6 @@ fn expire(edit state: State, edit tx: Tx, operator: Operator, id: Str) {
   tx.allow_when_full()  // It's what makes room again.
   tx.act_for(operator, state.jobs.get(id)?.owner else panic("a job that's due is there"))
   var entry = access.entry(state, access.writer_for(tx), id)
-  entry.job.expire()
+  entry.job.expire(tx.now)
   state.save(entry)
 }

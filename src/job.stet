@@ -136,20 +136,22 @@ pub fn Job.expires_at(self) -> Moment? {
   if @status is :quoted { @quoted_at + quote_lifetime } else { none }
 }
 
+fn Job.is_overdue(self, now: Moment) -> Bool { @expires_at() is some(deadline) and now >= deadline }
+
 // Fails once a quote's time is up, whether or not its status says so yet.
 pub fn Job.check_in_time(self, now: Moment) {
   claim fails == (@status is :expired or (@status is :quoted and now >= @quoted_at + 168h))
 
-  if @status is :expired or (@expires_at() is some(deadline) and now >= deadline) {
+  if @status is :expired or @is_overdue(now) {
     fail error.conflict("The quote has expired. Ask for a new one.", code: "quote_expired")
   }
 }
 
-pub fn Job.expire(edit self) {
-  claim succeeds == (old @status is :quoted)
+pub fn Job.expire(edit self, now: Moment) {
+  claim succeeds == (old @status is :quoted and now >= @quoted_at + 168h)
   claim if succeeds { @status is :expired }
 
-  if @status is not :quoted { fail @wrong_status() }
+  if not @is_overdue(now) { fail @wrong_status() }
   @status = :expired
 }
 
@@ -293,6 +295,10 @@ pub fn Job.cancel(edit self) {
 
   if not @status.is_open or @status is :running { fail @wrong_status() }
   @status = :canceled
+}
+
+pub spec fn Job.differs_only_in_status(self, other: Job) -> Bool {
+  identical(self, Job { ..other, status: @status })
 }
 
 fn Job.wrong_status(self) -> error.Error {

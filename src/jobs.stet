@@ -16,7 +16,7 @@ import ./machine_keys { open_to_machine }
 import ./materials { MaterialName }
 import ./paging { Wanted }
 import ./pricing { NoLength, Settings }
-import ./state { database, State }
+import ./state { database, only_cancels, State }
 
 pub fn add_routes(edit router: http.Router<Text>) {
   router.read("GET /jobs", list)
@@ -131,8 +131,12 @@ fn cancel(caller: SignedIn<Text>, request: Request, id: Str) -> Response {
 
 // Cancels each of a member's open jobs that isn't running.
 pub fn cancel_waiting(edit state: State, tx: Tx, member: Str) {
+  claim only_cancels(old state, state)
+
   viewer = access.writer_for(tx)
   for id in state.jobs.all_with_key(it => it.open_segments, member).keys() {
+    invariant only_cancels(old state, state)
+
     var entry = access.entry_to(:cancel, state, viewer, id)
     if entry.job.status is :running { continue }
     entry.job.cancel()

@@ -259,7 +259,7 @@ test "a running job isn't canceled or queued again without a run to charge" {
     == "a job is accepted, started and charged in that order"
 }
 
-fn State.expire(edit self, id: Str) { @force(id, job => job.expire()) }
+fn State.expire(edit self, id: Str) { @force(id, job => job.expire(Moment.epoch() + 168h)) }
 
 test "a quote expires only once its time is up" {
   expect broken_rule(with_quotes(), "ann", state => state.expire("a"), age: 168h) is none

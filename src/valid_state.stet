@@ -39,3 +39,21 @@ spec fn State.has_safe_drawing(self, id: Str, material_name: Str) -> Bool {
     and plan_in(stored) is some(plan)
     and every layer in plan.layers { layer.power <= material.max_power }
 }
+
+// Each job is as it was, or has been canceled and lost its plan.
+pub spec fn only_cancels(before: State, after: State) -> Bool {
+  every id: Text {
+    (identical(after.jobs.row(id), before.jobs.row(id))
+        and identical(after.plans.row(id), before.plans.row(id)))
+      or (is_cancellation(before.jobs.row(id), after.jobs.row(id)) and after.plans.row(id) is none)
+  }
+}
+
+spec fn is_cancellation(was: Private<Job>?, now: Private<Job>?) -> Bool {
+  was?.owner == now?.owner
+    and job_in(was) is some(earlier)
+    and job_in(now) is some(later)
+    and earlier.status is :quoted | :accepted | :stopped
+    and later.status is :canceled
+    and later.differs_only_in_status(earlier)
+}
