@@ -13,7 +13,13 @@ It listens on `HOST` and `PORT` (127.0.0.1:8080), and keeps its data in `DATA` (
 `STEWARD_` settings create the head steward on the first start.
 
 Open jobs' drawings are kept in memory, and a member who is at their limit takes about 32 MB of it. Give
-the server at least 256 MB. `STET_MEMORY` sets how much it may use.
+the server at least 256 MB. `STET_MEMORY` sets how much it may use. If new quotes get 507, `GET /members`
+shows whose jobs are taking the room. Shutting those members out frees it at once, and a quote that
+isn't accepted expires after 168 hours.
+
+**If a member forgets their password,** shut the account out, and have them join under a new name and
+enroll that. Stewards can't reset a password, since they could then spend that member's allowance. The
+old account keeps its charges, so allow for this month's when you set the new allowance.
 
 ## A job from start to finish
 
@@ -53,23 +59,25 @@ of jobs and members take `?limit=` and `?from=`, which is the previous page's `n
 | Route | Who | What it does |
 |-|-|-|
 | `POST /join`, `/login`, `/logout` | anyone | Accounts, by `name` and `password` |
+| `POST /password` | member | Takes `old_password` and `new_password`, ends their sessions, and gives a new `token` |
 | `GET /materials`, `/settings` | member | The power limits, and how the machine moves and wears |
 | `GET /allowance` | member | This month's allowance, and what's charged, held and available |
-| `POST /jobs` | member | A quote, with `fits_allowance`. It costs nothing |
+| `POST /jobs` | member | A quote, with `fits_allowance` and `expires_at`. It costs nothing |
 | `GET /jobs` | member | Their own jobs, newest first |
 | `GET /jobs/:id`, `/jobs/:id/layers` | its member, steward, machine | A job with its runs, and its drawing |
-| `POST /jobs/:id/accept` | its member | Holds the quote's time, and queues the job |
+| `POST /jobs/:id/accept` | its member | Holds the quote's time, and queues the job, unless the quote's time is up |
 | `POST /jobs/:id/resume` | its member | Queues a stopped job again |
 | `POST /jobs/:id/cancel` | its member, steward | Frees what's held, unless the job is running |
 | `GET /queue` | machine, steward | The accepted and running jobs |
 | `POST /jobs/:id/start` | machine | Begins run `current_run`, which cuts from `cut_from` |
-| `PUT /jobs/:id/runs/:number` | machine, steward | Reports `finished`, or `stopped` or `fault` with `at`. It's safe to repeat |
+| `PUT /jobs/:id/runs/:number` | machine, steward | Reports `finished`, or `stopped` or `fault` with `at`. It's safe to repeat, and the run's `reported_by` shows who sent it first |
 | `GET /faults` | steward | The jobs that have a run which could be forgiven |
 | `POST /jobs/:id/runs/:number/forgive` | steward | Gives back that run's charge |
 | `PUT`, `DELETE /materials/:name` | steward | Sets a material's `max_power`, or withdraws it |
 | `PATCH /settings` | steward | Changes the settings for new quotes |
-| `GET /members` | steward | Every account |
+| `GET /members` | steward | Every account, with its `open_jobs`, `open_segments` and `shut_out` |
 | `PUT /members/:id/allowance`, `/members/:id/role` | steward | Sets `monthly_minutes`, or `is_steward` |
+| `PUT /members/:id/access` | steward | Sets `shut_out`. Shutting out ends the account's sessions, revokes its keys, and cancels its jobs that aren't running |
 | `GET`, `POST /machine-keys`, `DELETE /machine-keys/:id` | steward | The machine's keys |
 
 In a position, `layer`, `pass` and `segment` count from 0, and `along_mm` has at most three decimal
@@ -94,6 +102,11 @@ Proved for every route and every input:
 - A job is started only once it's accepted, and charged only as it stops running. Its run ends on a
   report that it finished, or of a stop or a fault at a point of its drawing, and on no other. An ended
   run never changes, except to be forgiven.
+- A new run is saved with who reported it, the machine or that steward, and that never changes.
+- A quote is dated when it's made. It's accepted only in the 168 hours after that, and expires only
+  once they're over. A job that has been accepted never expires.
+- Expiring or canceling a job leaves its runs and their charges as they were. That includes the jobs
+  that are canceled by shutting a member out.
 - No route quotes, accepts, resumes or starts a job that has a layer over its material's limit at that
   moment.
 - A job's time is held only if it fits the allowance, along with the member's stored totals of holds
@@ -117,12 +130,18 @@ Checked on every change, but not proved:
 - A member's totals of holds and charges move by exactly as much as their jobs do.
 - If one change held time for several jobs, they would have to fit together. No route does that.
 - A member stays within the limits on how many jobs they have.
+- No job is quoted, accepted, resumed or started while its member is shut out.
 
 Only tested:
 - A segment's length in millimeters, and the estimates of time and wear. They're compared with cases
   worked out by hand, and with a walk along generated drawings. No stretch of a generated path is
   crossed faster than the head can move.
 - Who may appoint a steward or make a machine key, and that a dismissed steward's keys stop working.
+- That a quote whose time is up does become `expired`, and loses its drawing.
+- Who may shut an account out, and that doing so ends its sessions, refuses its logins, revokes its
+  keys and cancels all of its waiting jobs.
+- Changing a password.
+- That data which was saved before quotes expired still loads, with its prices and charges.
 - Which month a moment is in.
 - That the routes accept what they should, pass on what was sent, and reply with the right amounts,
   drawing and place to resume. They're compared with a plain model of two members, whose allowances,
