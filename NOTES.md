@@ -3,10 +3,10 @@
 ## Open questions
 Each has the answer that the service gives today.
 
-- **Should shutting someone out again cancel a job that has stopped since?** It doesn't. A repeat
-  changes nothing, so a job that was running stays stopped. A steward can cancel it by its id.
-- **What if the head steward's password is stolen and changed?** Nobody can shut a head steward out,
-  so that account can't be taken back.
+- **Should text be left out when its color is skipped?** It isn't. Only shapes can be skipped, so
+  visible text, an image, a `use` or a nested `svg` is refused whatever its stroke. Hiding it works.
+- **Should a long run of pieces that are each too short be dropped?** It isn't, since that would leave
+  a visible line uncut. Once such a run has gone 0.005 mm, it's cut as one line.
 
 ## Rules that must always hold
 1. I never pay more for a job than the quote that I accepted.
@@ -24,6 +24,11 @@ Each has the answer that the service gives today.
 10. A quote is never accepted once its time is up, and expiry never touches a job that I accepted.
 11. While I'm shut out, nothing is done with my account or my keys, and no job of mine starts.
 12. Neither expiry nor shutting out changes a charge or an ended run.
+13. Every visible shape in my SVG file whose color I didn't skip is cut once in each pass, where I
+    drew it, to within 0.05 mm, and nothing else is. Otherwise my file is refused, and no job is made.
+14. A job from my SVG file costs exactly what its drawing would if I sent that to `POST /jobs`.
+15. Nothing that a file refers to is opened or fetched, no file stalls the service or exhausts its
+    memory, and only the converted drawing is kept.
 
 ## Other rules
 - Charges are laser time, and not money. Tube wear is charged as extra time. Nobody goes over their
@@ -45,7 +50,11 @@ Each has the answer that the service gives today.
 - Shutting out ends an account's sessions, refuses its logins with 403, revokes the machine keys that
   it made, and cancels its quoted, accepted and stopped jobs. A running job is still reported and
   charged. If it stops, it stays stopped.
+- Shutting someone out again changes nothing, so it doesn't cancel a job that was running and has
+  stopped since. A steward can cancel that by its id.
 - Only the head steward shuts out a steward or lets one back in, and nobody does either to themselves.
+- Nobody can shut out the head steward, so that account can't be taken back if its password is stolen
+  and changed.
 - Letting someone back in keeps their allowance, role and charges, and restores no session, key or
   canceled job. While they're out, stewards can still set their allowance and role, forgive their runs
   and cancel their jobs.
@@ -77,3 +86,21 @@ Each has the answer that the service gives today.
 - A member may have 200 open jobs with 250,000 segments between them, and 100,000 jobs in all.
 - When the server's memory is nearly full, new quotes get 507, so that the jobs that it has can still
   be cut or canceled. Quotes still expire then, and an account can still be shut out.
+
+## Other rules for SVG files
+- The limits of 100 layers and 10 m apply to what's cut, and get 400. The list of colors may be longer,
+  or empty, and the page may be larger.
+- A layer that has `"skip":true` and also a speed, power or passes gets 400.
+- Broken XML is refused first, and unlisted colors only if nothing else is wrong with the file. Other
+  faults are reported one at a time.
+- A skipped shape's numbers, transform and path data still mustn't be broken. A hidden shape's may be.
+- A negative size or radius, an odd count of `points`, and a `viewBox` with no area get `bad_svg`.
+- A shape's lengths may be in the page's units or in percent. Units such as `em` are unsupported.
+- A shape whose transform flattens it, as `scale(1,0)` does, is hidden, as SVG says.
+- A link (`a`) is a group. An ellipse that's circular once transformed is an arc.
+- A style rule with another kind of selector is ignored if it sets nothing that could change a cut.
+- A `use` that `visibility` hides is still refused if anything in the file is set to `visible`, since
+  it might show that.
+- A file whose root has no namespace is read as SVG, and the prefixes `inkscape` and `sodipodi` needn't
+  be declared.
+- Converted coordinates and angles are rounded to six decimal places.
