@@ -4,6 +4,7 @@
 pub table Reason | status: u16 {
   bad_svg        | 400
   too_complex    | 413
+  no_size        | 422
   unsupported    | 422
 }
 

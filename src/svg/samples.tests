@@ -1,0 +1,12 @@
+// Helpers for the tests in this folder.
+import ../drawing { Vector }
+import ./xml { Element, Reader }
+
+pub fn element_in(text: Str) -> Element {
+  var reader = Reader(text)
+  some(:open(element)) = reader.next() else panic("the text begins with a tag")
+  element
+}
+
+// Such as "1.5,-2", to the micron.
+pub fn shown(point: Vector) -> Text { "{point.x.round_to(3) + 0.0},{point.y.round_to(3) + 0.0}" }
