@@ -31,7 +31,17 @@ pub fn Vector.distance_to(self, other: Vector) -> F64 { (other.x - @x).hypot(oth
 
 pub fn Vector.plus(self, other: Vector) -> Vector { Vector { x: @x + other.x, y: @y + other.y } }
 
+pub fn Vector.minus(self, other: Vector) -> Vector { Vector { x: @x - other.x, y: @y - other.y } }
+
 pub fn Vector.times(self, factor: F64) -> Vector { Vector { x: @x * factor, y: @y * factor } }
+
+pub fn Vector.length(self) -> F64 { @x.hypot(@y) }
+
+// The point that's this share of the way to the other.
+pub fn Vector.toward(self, other: Vector, share: F64) -> Vector { @plus(other.minus(self).times(share)) }
+
+// Turned by a right angle, from the x axis toward the y axis.
+pub fn Vector.turned(self) -> Vector { Vector { x: -@y, y: @x } }
 
 pub fn Vector.dot(self, other: Vector) -> F64 { @x * other.x + @y * other.y }
 
