@@ -25,6 +25,8 @@ pub Segment is Json { tag = :member("type") }
 pub data Layer { speed: Speed, power: Power, passes: Passes, segments: List<Segment> }
 pub Layer is Json
 
+pub const max_segments = 50_000  // in a job
+
 pub data Vector { x: F64, y: F64 }
 
 pub fn Vector.distance_to(self, other: Vector) -> F64 { (other.x - @x).hypot(other.y - @y) }
@@ -68,6 +70,32 @@ pub fn Segment.end(self) -> End {
     :line(line) => End { place: vector(line.to), heading: line.heading() }
     :arc(arc) => arc.end_at(arc.start_angle + arc.sweep)
   }
+}
+
+// An upright rectangle, by two of its corners.
+pub data Bounds { low: Vector, high: Vector }
+
+pub fn Bounds.including(self, point: Vector) -> Bounds {
+  Bounds {
+    low: Vector { x: min(@low.x, point.x), y: min(@low.y, point.y) },
+    high: Vector { x: max(@high.x, point.x), y: max(@high.y, point.y) },
+  }
+}
+
+pub fn Segment.bounds(self) -> Bounds {
+  start = @start().place
+  var bounds = Bounds { low: start, high: start }.including(@end().place)
+  :arc(arc) = self else return bounds
+
+  // An arc bulges furthest where it passes due east, north, west or south of its center.
+  lowest_angle = arc.start_angle + min(F64(arc.sweep), 0.0)
+  for angle in [0.0, 90.0, 180.0, 270.0] {
+    if (angle - lowest_angle).floor_mod(360.0) <= arc.sweep.abs() {
+      bounds = bounds.including(arc.end_at(angle).place)
+    }
+  }
+
+  bounds
 }
 
 fn vector(point: Point) -> Vector { Vector { x: point.0, y: point.1 } }

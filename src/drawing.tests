@@ -22,6 +22,11 @@ test "an arc turns counterclockwise, unless its sweep is negative" {
   expect right.end().place.is_at(10.0, 18.0) and right.end().heading.is_at(-1.0, 0.0)
 }
 
+test "an arc's bounds include its bulge, and not the rest of its circle" {
+  bounds = each(arc(10.0, 20.0, 2.0, -90.0, 180.0), arc(10.0, 20.0, 2.0, 90.0, -180.0)).bounds()
+  expect bounds.low.is_at(10.0, 18.0) and bounds.high.is_at(12.0, 22.0)
+}
+
 test "a layer is read from JSON, within its ranges" {
   text = """
     \{"speed":20,"power":60,"passes":2,"segments":[

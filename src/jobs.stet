@@ -9,7 +9,7 @@ import server/saved_state { Tx }
 import server/verbs { Verbs }
 import ./access { Entry }
 import ./allowances { Balance }
-import ./drawing { Layer }
+import ./drawing { Layer, max_segments }
 import ./job { Job, Plan }
 import ./job_view { JobPage, JobView, view_of }
 import ./machine_keys { open_to_machine }
@@ -41,8 +41,6 @@ type Layers = List<Layer>
 data NewJob is Json { name: JobName, material: MaterialName, layers: Layers }
 
 data Quoted is Json { job: Flat<JobView>, fits_allowance: Bool, allowance: Balance }
-
-const max_segments = 50_000
 
 // New quotes leave this many bytes of memory free. Sending, charging or canceling the largest job
 // takes a few copies of its plan, which is about 6 MB.

@@ -23,7 +23,7 @@ pub Settings is Json
 // A segment that's too short to have a direction.
 pub data NoLength { layer: Int, segment: Int }
 
-const shortest_segment = 0.0005  // in mm. This rounds to one micron.
+pub const shortest_segment = 0.0005  // in mm. This rounds to one micron.
 const home = Vector { x: 0.0, y: 0.0 }
 
 pub fn meter_for(settings: Settings, layers: [Layer]) -> Meter {

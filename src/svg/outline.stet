@@ -3,14 +3,14 @@ import ../drawing { Vector }
 import ./numbers { parse_length }
 import ./path_data { BrokenPath, trace_path, trace_points }
 import ./piece { arc, ArcOptions, ellipse, line, Piece }
-import ./refusal { broken, unsupported }
+import ./refusal { broken, Refusal, unsupported }
 import ./xml { Element }
 
 // Each is named as its element is.
 pub type Shape = path | line | polyline | polygon | rect | circle | ellipse
 
 // Percentages are of the viewport.
-pub fn trace(shape: Shape, element: Element, viewport: Vector, draw: fn(Piece)) {
+pub fn trace(shape: Shape, element: Element, viewport: Vector, draw: fn(Piece) fails Refusal) {
   lengths = Lengths { element, viewport }
   {
     match shape {
@@ -34,7 +34,7 @@ pub fn trace(shape: Shape, element: Element, viewport: Vector, draw: fn(Piece)) 
 fn has_area(size: Vector) -> Bool { size.x > 0.0 and size.y > 0.0 }
 
 // Clockwise on the page, from the left end of its top side.
-fn trace_rect(lengths: Lengths, draw: fn(Piece)) {
+fn trace_rect(lengths: Lengths, draw: fn(Piece) fails Refusal) {
   (corner, size, wanted) = (lengths.point("x", "y"), lengths.box_size(), lengths.radii())
   if not has_area(size) { return }
 

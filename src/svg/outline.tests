@@ -1,4 +1,3 @@
-import ./refusal { Refusal }
 import ./samples { element_in, shown_piece }
 
 // On a viewport of 700 by 100, whose diagonal over √2 is 500.

@@ -3,6 +3,7 @@ import scan { Scanner }
 import ../drawing { Vector }
 import ./numbers { read_number, skip_separator }
 import ./piece { arc, ArcOptions, line, Piece }
+import ./refusal { Refusal }
 
 pub data BrokenPath {}
 
@@ -19,7 +20,7 @@ type Reader {
   is_after_comma: Bool = false,  // Only a number may come next.
 }
 
-pub fn trace_path(text: Str, draw: fn(Piece)) {
+pub fn trace_path(text: Str, draw: fn(Piece) fails Refusal) {
   var reader = Reader { input: scan.new(text.trim()) }
   if reader.input.rest is "" | "none" { return }
   var command = reader.command() else fail BrokenPath {}
@@ -32,7 +33,7 @@ pub fn trace_path(text: Str, draw: fn(Piece)) {
   }
 }
 
-pub fn trace_points(text: Str, is_closed: Bool, draw: fn(Piece)) {
+pub fn trace_points(text: Str, is_closed: Bool, draw: fn(Piece) fails Refusal) {
   var reader = Reader { input: scan.new(text.trim()) }
   if reader.is_done() { return }
   _ = reader.follow('M')

@@ -1,11 +1,14 @@
 // Why a file can't be made into a job.
 
 // A reason's name is the error's code.
-pub table Reason | status: u16 {
-  bad_svg        | 400
-  too_complex    | 413
-  no_size        | 422
-  unsupported    | 422
+pub table Reason    | status: u16 {
+  bad_svg           | 400
+  bad_request       | 400
+  too_complex       | 413
+  too_many_segments | 413
+  no_size           | 422
+  off_page          | 422
+  unsupported       | 422
 }
 
 // The message may quote the file, so it's for the member and not for the log.

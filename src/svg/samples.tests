@@ -1,5 +1,5 @@
 // Helpers for the tests in this folder.
-import ../drawing { Vector }
+import ../drawing { Segment, Vector }
 import ./piece { Piece }
 import ./xml { Element, Reader }
 
@@ -16,4 +16,26 @@ pub fn shown(point: Vector) -> Text { "{point.x.round_to(3) + 0.0},{point.y.roun
 pub fn shown_piece(piece: Piece) -> Text {
   middle = if piece.course is :straight { "" } else { "~{shown(piece.at(0.5))}" }
   "{shown(piece.from)}{middle}>{shown(piece.at(1.0))}"
+}
+
+pub fn distance_to_cut(point: Vector, segments: [Segment]) -> F64 {
+  segments.map(segment => distance_to_segment(point, segment)).min() else F64.infinity()
+}
+
+fn distance_to_segment(point: Vector, segment: Segment) -> F64 {
+  (from, to) = (segment.start().place, segment.end().place)
+  to_ends = min(point.distance_to(from), point.distance_to(to))
+  match segment {
+    :line(_) => {
+      (offset, heading) = (point.minus(from), segment.start().heading)
+      is_beside = 0.0 <= offset.dot(heading) <= segment.length()
+      if is_beside { offset.dot(heading.turned()).abs() } else { to_ends }
+    }
+    :arc(arc) => {
+      offset = point.minus(Vector { x: arc.center.0, y: arc.center.1 })
+      turned = (offset.y.atan2(offset.x).to_degrees() - arc.start_angle) * arc.sweep.sign()
+      is_beside = turned.floor_mod(360.0) <= arc.sweep.abs()
+      if is_beside { (offset.length() - arc.radius).abs() } else { to_ends }
+    }
+  }
 }
