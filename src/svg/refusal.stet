@@ -26,4 +26,4 @@ pub fn too_complex(limit: Int, what: Str) -> Refusal {
 }
 
 // The start of a name or a value from the file, which may be megabytes long.
-pub fn excerpt(text: Str) -> Str { text.first_bytes(200) }
+pub fn excerpt(text: Str) -> Str { text.first_bytes(100) }
