@@ -25,7 +25,9 @@ pub Segment is Json { tag = :member("type") }
 pub data Layer { speed: Speed, power: Power, passes: Passes, segments: List<Segment> }
 pub Layer is Json
 
-pub const max_segments = 50_000  // in a job
+// The most that a job may have.
+pub const max_layers = 100
+pub const max_segments = 50_000
 
 pub data Vector { x: F64, y: F64 }
 

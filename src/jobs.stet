@@ -9,7 +9,7 @@ import server/saved_state { Tx }
 import server/verbs { Verbs }
 import ./access { Entry }
 import ./allowances { Balance }
-import ./drawing { Layer, max_segments }
+import ./drawing { Layer, max_layers, max_segments }
 import ./job { Job, Plan }
 import ./job_view { JobPage, JobView, view_of }
 import ./machine_keys { open_to_machine }
@@ -35,7 +35,7 @@ pub fn add_routes(edit router: http.Router<Text>) {
 type JobName = Text where 1 <= it.char_count() <= 100
 
 type Layers = List<Layer>
-  where 1 <= it.size <= 100 and it.all(layer => not layer.segments.is_empty()),
+  where 1 <= it.size <= max_layers and it.all(layer => not layer.segments.is_empty()),
     "must have 1 to 100 layers, each with a segment"
 
 data NewJob is Json { name: JobName, material: MaterialName, layers: Layers }

@@ -68,7 +68,7 @@ fn Style.read(edit self, list: Str, order: Int) {
     if name.has('\\') or cut_outside(declaration, "\{").1 is not none {
       @add(Declaration {
         property: :other,
-        value: :unsupported("A CSS escape or nested rule"),
+        value: :unsupported("a CSS escape or nested rule"),
         rank,
       })
     } else if name == "marker" {
@@ -108,7 +108,7 @@ fn meaning(name: Str, text: Str) -> (Property, Value)? {
     // One of these can't undo another, so those that do nothing are left out.
     :transform_option | :other => {
       if name == "transform" and text != "none" {
-        return (:other, :unsupported("A transform in CSS"))
+        return (:other, :unsupported("a transform in CSS"))
       }
 
       if does_nothing(name, text) { return none }
@@ -157,9 +157,9 @@ fn stroke_value(text: Str) -> Value {
   if color.parse(text) is some(known) { return :color(known) }
   :unsupported(
     if text.starts_with("url(") {
-      "A gradient or pattern stroke"
+      "a gradient or pattern stroke"
     } else {
-      "The stroke {excerpt(text)}"
+      "the stroke {excerpt(text)}"
     }
   )
 }

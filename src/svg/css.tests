@@ -45,15 +45,15 @@ fn inline(list: Str) -> Text { declared("", "style='{list}'") }
 test inline {
   "stroke:inherit;display:none"            => "stroke=inherit display=hidden"
   "stroke:initial;visibility:collapse"     => "none visibility=hidden"
-  "stroke:url(#a)"                         => "A gradient or pattern stroke?"
-  "stroke:currentColor"                    => "The stroke currentcolor?"
+  "stroke:url(#a)"                         => "a gradient or pattern stroke?"
+  "stroke:currentColor"                    => "the stroke currentcolor?"
   "display:inline;stroke-dasharray:0, 0px" => "display=plain dashes=plain"
   "display:contents;stroke-dasharray:0 1"  => "display? stroke-dasharray?"
   "marker:url(#a);marker-mid:none"         => "marker-start? marker_mid=plain marker-end?"
   "-webkit-clip-path:circle();mask:none"   => "clip-path? mask=plain"
-  "transform:scale(2);rotate:none"         => "A transform in CSS?"
+  "transform:scale(2);rotate:none"         => "a transform in CSS?"
   "r:5px"                                  => "r?"
-  `\73troke:red`                           => "A CSS escape or nested rule?"
+  `\73troke:red`                           => "a CSS escape or nested rule?"
   "vector-effect:non-scaling-stroke;-inkscape-stroke:hairline" => ""
 }
 

@@ -9,6 +9,8 @@ pub table Reason    | status: u16 {
   no_size           | 422
   off_page          | 422
   unsupported       | 422
+  unknown_color     | 422
+  nothing_to_cut    | 422
 }
 
 // The message may quote the file, so it's for the member and not for the log.

@@ -39,3 +39,10 @@ fn distance_to_segment(point: Vector, segment: Segment) -> F64 {
     }
   }
 }
+
+// A file whose page is 200 by 100 mm, and whose units are millimeters.
+pub fn file_with(content: Str) -> Text {
+  `<svg xmlns="http://www.w3.org/2000/svg" width="200mm" height="100mm" viewBox="0 0 200 100">`
+    + content
+    + "</svg>"
+}

@@ -1,0 +1,129 @@
+import ./samples { file_with }
+
+const blank = Layer { speed: 15.0, power: 50, passes: 1, segments: [] }
+
+// Cuts red and then blue, and skips gray.
+fn usual_palette() -> Palette {
+  Map.of_pairs([(:rgb(0xff0000), blank), (:rgb(0x0000ff), blank), (:rgb(0x808080), none)])
+}
+
+// Each layer's lines by their lengths, or else the refusal's code.
+fn outcome(text: Str) -> Text {
+  layers = convert(text, usual_palette()) catch e { return e.reason.name }
+  layers.map(layer => layer.segments.map(segment => "{segment.length()}").join(" ")).join(" | ")
+}
+
+// The content goes in a red group, after a line whose length is 1.
+fn with_line(content: Str) -> Text { file_with("<g stroke='red'><line x2='1'/>{content}</g>") }
+
+fn message_for(content: Str) -> Text {
+  _ = convert(with_line(content), usual_palette()) catch e { return e.message }
+  panic("the file wasn't refused")
+}
+
+test "layers are in the palette's order, and shapes in the file's" {
+  shapes = "<line x2='2' stroke='blue'/><a><line x2='3'/></a><line x2='4' class='b'/><line x2='5'/>"
+  sheet = `<defs><style type="text/css">.b<!-- c --><![CDATA[{stroke:blue}]]></style></defs>`
+  expect outcome(with_line(shapes + sheet)) == "1 3 5 | 2 4"
+}
+
+test "a stroke and a transform reach into nested groups, and no further" {
+  inner = "<g transform='scale(3)' stroke='gray'><line x2='1' stroke='blue'/><line x2='9'/></g>"
+  outer = "<g transform='scale(2)'>{inner}<line x2='1' stroke='gray' style='stroke:inherit'/></g>"
+  expect outcome(with_line("{outer}<line x2='4'/>")) == "1 2 4 | 6"
+}
+
+test "what's hidden, only defined, or an editor's own is ignored" {
+  junk = "<line x2='2' stroke='lime'/><path d='?'/><text>a</text><image/><use href='#a'/>"
+  content = each(
+    "<g display='none'><g display='inline' visibility='visible'>{junk}</g></g>",
+    "<g style='visibility:hidden'>{junk}</g>",
+    "<g transform='scale(1,0)'>{junk}</g>",
+    "<defs>{junk}</defs><clipPath>{junk}</clipPath><symbol>{junk}</symbol>",
+    "<title>a</title><metadata>{junk}</metadata><!-- {junk} -->",
+    "<e:line xmlns:e='editor' x2='2'>{junk}</e:line><line xmlns='editor' x2='2'/>",
+    "<g inkscape:transform='?' clip-path='url(#a)'/>",
+  )
+
+  expect outcome(with_line(content)) == "1"
+}
+
+test "a child can undo its parent's visibility, dashes, markers and stroke" {
+  parent = "visibility='hidden' stroke-dasharray='1' marker-end='url(#a)' stroke='url(#b)'"
+  child = "visibility:visible;stroke-dasharray:none;marker:none;stroke:red"
+  expect outcome(with_line("<g {parent}><line x2='2' style='{child}'/></g>")) == "1 2"
+}
+
+test "a style that would change a cut is refused, unless the shape is skipped" {
+  style = each(
+    "clip-path='url(#a)'",
+    "style='mask:url(#a)'",
+    "filter='url(#a)'",
+    "marker-start='url(#a)'",
+    "stroke-dasharray='2 1'",
+    "style='transform:scale(2)'",
+    "transform='scale(2)' transform-origin='center'",
+    "transform='scale(0)' style='transform:none'",
+    "systemLanguage='fr'",
+  )
+
+  content = each("<line x2='2' {style}/>", "<g {style}><g><line x2='2'/></g></g>")
+  expect outcome(with_line(content)) == "unsupported"
+  expect outcome(with_line("<g stroke='gray'>{content}</g>")) == "1"
+}
+
+test "a skipped shape may be off the page or in any unit, but not broken" {
+  expect outcome(with_line("<line stroke='gray' x2='{each("900", "2em")}'/>")) == "1"
+  expect outcome(with_line("<line stroke='gray' {each("x2", "transform")}='?'/>")) == "bad_svg"
+}
+
+test "anything else that could be seen, or could change what's seen, is refused" {
+  content = each(
+    "<text stroke='gray'>a</text>",
+    "<image href='http://example.com/a.png'/>",
+    "<use href='#a'/>",
+    "<svg/>",
+    "<switch/>",
+    "<flowRoot/>",
+    "<g clip-path='url(#a)'><line x2='2' clip-path='none'/></g>",
+    "<line x2='2'><animate attributeName='x2' to='3'/></line>",
+    "<line x2='2'><line x2='3'/></line>",
+    "<text visibility='hidden'><tspan visibility='visible'>a</tspan></text>",
+    "<svg visibility='hidden'><line x2='2' visibility='visible'/></svg>",
+    "<defs><line id='a' x2='2' visibility='visible'/></defs><use href='#a' visibility='hidden'/>",
+    "<defs><script/></defs>",
+    "<defs><set href='#a'/></defs>",
+    "<style media='print'/>",
+    "<link xmlns='http://www.w3.org/1999/xhtml'/>",
+  )
+
+  expect outcome(with_line(content)) == "unsupported"
+}
+
+test message_for {
+  "<text id='label'/>"                                  => `The text "label" isn't supported.`
+  "<g id='a' mask='url(#m)'><rect id='b'/></g>"         => `The rect "b" can't be cut: mask on g "a" isn't supported.`
+  "<g clip-path='url(#c)'><rect stroke='url(#s)'/></g>" => "The rect can't be cut: a gradient or pattern stroke on rect isn't supported."
+  "<line id='a' x2='201'/>"                             => `The line "a" goes more than 0.1 mm off the page.`
+  "<rect stroke='lime'/><rect stroke='none'/><rect stroke='#0f0'/>" => "These colors need a layer, or to be skipped: #00ff00, none."
+}
+
+fn with_root(attributes: Str) -> Text {
+  outcome("<svg width='1in' height='1in' stroke='red' {attributes}><line x2='1in'/></svg>")
+}
+
+test with_root {
+  ""                       => "25.4"
+  "xmlns='other'"          => "bad_svg"
+  "display='none'"         => "nothing_to_cut"
+  "transform='rotate(45)'" => "unsupported"
+  "style='width:2in'"      => "unsupported"
+}
+
+test "a file may cut 100 colors, from a longer list" {
+  var palette: Palette = Map()
+  for blue in 0..200 { palette[:rgb(u32(blue))] = blank }
+  lines = List.filled_by(101, i => "<line x2='1' stroke='rgb(0,0,{i})'/>")
+  expect convert(file_with(lines[..100].join("")), palette).size == 100
+  expect convert(file_with(lines.join("")), palette) fails Refusal { reason: :bad_request, .. }
+}
