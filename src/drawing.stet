@@ -42,7 +42,9 @@ pub fn Vector.times(self, factor: F64) -> Vector { Vector { x: @x * factor, y: @
 pub fn Vector.length(self) -> F64 { @x.hypot(@y) }
 
 // The point that's this share of the way to the other.
-pub fn Vector.toward(self, other: Vector, share: F64) -> Vector { @plus(other.minus(self).times(share)) }
+pub fn Vector.toward(self, other: Vector, share: F64) -> Vector {
+  @plus(other.minus(self).times(share))
+}
 
 // Turned by a right angle, from the x axis toward the y axis.
 pub fn Vector.turned(self) -> Vector { Vector { x: -@y, y: @x } }
@@ -98,6 +100,19 @@ pub fn Segment.bounds(self) -> Bounds {
   }
 
   bounds
+}
+
+// The width and height of all that's cut. Returns none if nothing is.
+pub fn size_of(layers: [Layer]) -> Vector? {
+  var whole: Bounds? = none
+  for layer in layers {
+    for segment in layer.segments {
+      bounds = segment.bounds()
+      whole = (whole else bounds).including(bounds.low).including(bounds.high)
+    }
+  }
+
+  whole.map(bounds => bounds.high.minus(bounds.low))
 }
 
 fn vector(point: Point) -> Vector { Vector { x: point.0, y: point.1 } }

@@ -16,6 +16,7 @@ import ./machine_keys { open_to_machine }
 import ./materials { MaterialName }
 import ./paging { Wanted }
 import ./pricing { NoLength, Settings }
+import ./svg_jobs
 import ./state { database, only_cancels, State }
 
 pub fn add_routes(edit router: http.Router<Text>) {
@@ -28,25 +29,41 @@ pub fn add_routes(edit router: http.Router<Text>) {
   // These handle a whole drawing.
   router.with(http.Options { max_body: 8 << 20, cpu: 2s }, group => {
     group.write("POST /jobs", submit)
+    svg_jobs.add_routes(edit group)
     group.with(open_to_machine, inner => inner.read("GET /jobs/:id/layers", show_layers))
   })
 }
 
-type JobName = Text where 1 <= it.char_count() <= 100
+pub type JobName = Text where 1 <= it.char_count() <= 100
 
-type Layers = List<Layer>
+pub type Layers = List<Layer>
   where 1 <= it.size <= max_layers and it.all(layer => not layer.segments.is_empty()),
     "must have 1 to 100 layers, each with a segment"
 
-data NewJob is Json { name: JobName, material: MaterialName, layers: Layers }
+pub data NewJob is Json { name: JobName, material: MaterialName, layers: Layers }
 
-data Quoted is Json { job: Flat<JobView>, fits_allowance: Bool, allowance: Balance }
+data Quoted is Json {
+  job: Flat<JobView>,
+  fits_allowance: Bool,
+  allowance: Balance,
+  size_mm: (F64, F64)?,
+}
 
 // New quotes leave this many bytes of memory free. Sending, charging or canceling the largest job
 // takes a few copies of its plan, which is about 6 MB.
 const working_memory = 32 << 20
 
 fn submit(caller: SignedIn<Text>, request: Request, new: NewJob) -> Response {
+  quote(caller, request, new)
+}
+
+// Every job is made here, so a drawing costs the same however it was sent.
+pub fn quote(
+  caller: SignedIn<Text>,
+  request: Request,
+  new: NewJob,
+  size_mm: (F64, F64)? = none,
+) -> Response {
   if new.layers.sum(layer => layer.segments.size) > max_segments {
     fail error.new(413, "A job may have {max_segments} segments.", code: "too_many_segments")
   }
@@ -68,7 +85,7 @@ fn submit(caller: SignedIn<Text>, request: Request, new: NewJob) -> Response {
     state.plans.insert(id, Private(tx.user_id, plan))
     view = view_of(Entry { id, member: tx.user_id, job })
     fits_allowance = job.fits(allowance.available_ms)
-    Created(Quoted { job: Flat(view), fits_allowance, allowance }).respond()
+    Created(Quoted { job: Flat(view), fits_allowance, allowance, size_mm }).respond()
   })
 }
 

@@ -4,7 +4,10 @@ import server/access_test { Customer }
 import server/request_search
 import server/scenarios { anonymous }
 import server/two_worlds
-import ./workshop { accepted_job, ended, enroll, log_in, new_machine, run, strip, with_server }
+import ./svg/samples { file_with }
+import ./workshop {
+  accepted_job, ended, enroll, log_in, new_machine, red_layer, run, strip, svg_job, with_server,
+}
 
 fn set_up_customer(name: Str) -> Customer {
   password = "{name} password"
@@ -13,6 +16,8 @@ fn set_up_customer(name: Str) -> Customer {
   (member, spare, sam) = (log_in(name), log_in(name), log_in("sam"))
   _ = sam.put("/materials/felt", `{"max_power":20}`)
   _ = member.post("/jobs", strip(50).replace("strip", name))
+  disk = file_with("<circle cx='9' cy='9' r='5' stroke='red'/>")
+  _ = member.post("/jobs/svg", svg_job(disk, red_layer + `,{"color":"none","skip":true}`))
   machine = new_machine()
   path = accepted_job(member)
   _ = run(machine, path, ended("fault", 0, 50))

@@ -75,6 +75,13 @@ pub fn strip(power: Int) -> Text {
 pub const quick_strip =
   strip(50).replace(`"speed":10`, `"speed":15`).replace(`"passes":2`, `"passes":1`)
 
+// A request for a job from an SVG file. `layers` is the JSON between the list's brackets.
+pub fn svg_job(svg: Str, layers: Str = red_layer) -> Text {
+  `{"name":"drawn","material":"plywood","svg":` + json.quote(svg) + `,"layers":[` + layers + "]}"
+}
+
+pub const red_layer = `{"color":"#ff0000","speed":15,"power":50,"passes":1}`
+
 // It's quoted at 30,499 ms.
 const hot_strip = strip(80)
 

@@ -80,11 +80,11 @@ fn as_arc(from: Vector, bend: Bend) -> Arc? {
   turn = if bend.radial.turned().dot(bend.quarter) > 0.0 { 1.0 } else { -1.0 }
   if bend.radial.turned().times(turn).distance_to(bend.quarter) > circle_tolerance { return none }
 
-  start_angle = rounded(bend.radial.y.atan2(bend.radial.x).to_degrees())
+  start_angle = rounded(bend.radial.y.atan2(bend.radial.x).to_degrees() + 360.0).floor_mod(360.0)
   arc = Arc {
     center: try as_point(rounded_point(from.minus(bend.radial))),
     radius: try Radius.of(rounded(bend.radial.length())),
-    start_angle: try Degrees.of(start_angle),
+    start_angle: try Degrees.of(rounded(start_angle)),
     sweep: try Degrees.of(rounded(turn * bend.radians.to_degrees())),
   }
 

@@ -1,0 +1,73 @@
+// The route that quotes a job from an SVG file. Only the converted drawing is kept.
+import error
+import json { Json }
+import server/http { Request, Response, SignedIn }
+import server/verbs { Verbs }
+import ./drawing { Layer, Passes, Power, Speed }
+import ./jobs { JobName, NewJob }
+import ./materials { MaterialName }
+import ./svg/color
+import ./svg/document { Palette }
+import ./svg/refusal { Refusal }
+
+pub fn add_routes(edit router: http.Router<Text>) {
+  router.with_errors(show_refusal, group => group.write("POST /jobs/svg", submit))
+}
+
+// What to do with the shapes of one color.
+data Choice { color: Text, speed: Speed?, power: Power?, passes: Passes?, skip: Bool = false }
+data NewSvgJob is Json { name: JobName, material: MaterialName, svg: Text, layers: List<Choice> }
+
+fn submit(caller: SignedIn<Text>, request: Request, new: NewSvgJob) -> Response {
+  (layers, size) = request.compute(() => {
+    palette = palette_of(new.layers)
+    converted = document.convert(new.svg, palette) catch e { fail as_error(e) }
+    bounds = drawing.size_of(converted) else panic("a file with nothing to cut is refused")
+    (converted, bounds)
+  })
+
+  job = NewJob { name: new.name, material: new.material, layers }
+  jobs.quote(caller, request, job, size_mm: (size.x.round_to(3), size.y.round_to(3)))
+}
+
+fn palette_of(choices: [Choice]) -> Palette {
+  var palette: Palette = Map()
+  for i, choice in choices {
+    stroke = color.parse(choice.color) else fail error.bad_request(
+      "Layer {i}'s color must be #rgb, #rrggbb, rgb(), a CSS name or none."
+    )
+    if palette.has(stroke) { fail error.bad_request("Layer {i}'s color is listed twice.") }
+    if stroke is :no_stroke and not choice.skip {
+      fail error.bad_request("The color none can only be skipped.")
+    }
+
+    palette[stroke] = match (choice.skip, choice.speed, choice.power, choice.passes) {
+      (true, none, none, none) => none
+      (false, some(speed), some(power), some(passes)) => Layer {
+        speed,
+        power,
+        passes,
+        segments: [],
+      }
+      else => fail error.bad_request(
+        "Layer {i} needs either a speed, power and passes, or to be skipped."
+      )
+    }
+  }
+
+  palette
+}
+
+// An error's own message is logged, so one that quotes the file goes beside it.
+fn as_error(refusal: Refusal) -> error.Error {
+  failure = error.new(refusal.reason.status, code: "{refusal.reason}")
+  error.with_sentence(failure, `{message}`, [("message", refusal.message)])
+}
+
+fn show_refusal(_: Request, failure: error.Error) -> Response {
+  some((_, [("message", message)])) = failure.sentence() else fail failure
+  http.json(
+    failure.status,
+    json.object().put("error", failure.client_code()).put("message", message).finish(),
+  )
+}
