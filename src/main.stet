@@ -2,6 +2,7 @@
 // NOTES.md lists the rules that must always hold, and README.md says what checks each.
 
 import cores
+import semaphore
 import settings
 import system
 import server/auth
@@ -22,6 +23,7 @@ import ./materials
 import ./privacy
 import ./runs
 import ./state { database }
+import ./svg_jobs
 
 // A saved job is read only through `access.read`, which has a claim about who may see it, and by
 // the rules, which show nothing.
@@ -56,7 +58,7 @@ pub fn main() {
 
   // Check the settings first, since opening the data may upgrade it, and that can't be undone.
   http_config.validate(host)
-  with saved_state.Store = database.open() {
+  with saved_state.Store = database.open(), svg_jobs.Conversions = semaphore.Semaphore.new(1) {
     members.add_admin_from_env(
       "STEWARD_NAME",
       "STEWARD_PASSWORD",

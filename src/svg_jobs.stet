@@ -1,11 +1,15 @@
 // The route that quotes a job from an SVG file. Only the converted drawing is kept.
 import error
 import json { Json }
+import semaphore
+import tasks
 import server/http { Request, Response, SignedIn }
 import server/verbs { Verbs }
-import ./drawing { Layer, Passes, Power, Speed }
+import ./allowances
+import ./drawing { Layer, Passes, Power, Speed, Vector }
 import ./jobs { JobName, NewJob }
 import ./materials { MaterialName }
+import ./state { database }
 import ./svg/color
 import ./svg/document { Palette }
 import ./svg/refusal { Refusal }
@@ -18,16 +22,30 @@ pub fn add_routes(edit router: http.Router<Text>) {
 data Choice { color: Text, speed: Speed?, power: Power?, passes: Passes?, skip: Bool = false }
 data NewSvgJob is Json { name: JobName, material: MaterialName, svg: Text, layers: List<Choice> }
 
-fn submit(caller: SignedIn<Text>, request: Request, new: NewSvgJob) -> Response {
-  (layers, size) = request.compute(() => {
-    palette = palette_of(new.layers)
-    converted = document.convert(new.svg, palette) catch e { fail as_error(e) }
-    bounds = drawing.size_of(converted) else panic("a file with nothing to cut is refused")
-    (converted, bounds)
-  })
+// Files take turns to be converted, since one can take 50 MB until it has been.
+pub locked port Conversions = semaphore.Semaphore
 
-  job = NewJob { name: new.name, material: new.material, layers }
+fn submit(caller: SignedIn<Text>, request: Request, body: http.Later<NewSvgJob>) -> Response {
+  // Anyone can make an account, so only those with an allowance get a turn.
+  now = Clock.now()
+  _ = database.read(request, state => allowances.balance(state, caller.id, now))
+
+  (job, size) = semaphore.with_permit(Conversions, () => {
+    new = body.read()
+    request.compute(() => convert(new))
+  }) catch tasks.CancelReason(_) {
+    fail error.unavailable("too many files are waiting")
+  }
+
   jobs.quote(caller, request, job, size_mm: (size.x.round_to(3), size.y.round_to(3)))
+}
+
+// Also returns the size of what's cut.
+fn convert(new: NewSvgJob) -> (NewJob, Vector) {
+  palette = palette_of(new.layers)
+  layers = document.convert(new.svg, palette) catch e { fail as_error(e) }
+  size = drawing.size_of(layers) else panic("a file with nothing to cut is refused")
+  (NewJob { name: new.name, material: new.material, layers }, size)
 }
 
 fn palette_of(choices: [Choice]) -> Palette {

@@ -1,3 +1,4 @@
+import tasks
 import server/scenarios { kill, Reply, start, TestClient }
 import ./drawing { Segment, Vector }
 import ./shapes { arc, line }
@@ -182,5 +183,16 @@ test "a file has to be whole and on its page, and come from an enrolled member" 
 
     expect refusal_in(upload(sign_up("bo"), bottom_edge)) == "403 not_enrolled"
     expect upload(new_machine(), bottom_edge).status() == 401
+  })
+}
+
+test "files that arrive together each get their own answer" with scenarios {
+  with_ann(ann => {
+    contents = [bottom_edge, "<g>", red_path("M10 50a20 20 0 0140 0")]
+    replies = simulate(only: [], () => tasks.map_index(3, i => upload(ann, contents[i])))
+    expect replies[0].int_at("quote.total_ms") == 6674
+    expect refusal_in(replies[1]) == "400 bad_svg"
+    expect replies[2].int_at("quote.total_ms") == 4516
+    expect account_of("ann").at("open_jobs").int() == 2
   })
 }

@@ -52,6 +52,19 @@ pub fn large_job(segment_count: Int) -> Text {
     + "]}]}"
 }
 
+// A request for a job from a file whose shapes are red, unless they say otherwise.
+pub fn svg_job(content: Str) -> Text {
+  file = "<svg width='200mm' height='100mm' viewBox='0 0 200 100' stroke='red'>{content}</svg>"
+  `{"name":"drawn","material":"plywood","svg":`
+    + json.quote(file)
+    + `,"layers":[{"color":"red","speed":15,"power":50,"passes":1}]}`
+}
+
+// Each point is 1 mm from the last.
+pub fn polyline(point_count: Int) -> Text {
+  "<polyline points='{List.filled_by(point_count, i => "{i % 2},0").join(" ")}'/>"
+}
+
 // Allows plywood, and returns the clients of Sam, who has the largest allowance, and the machine.
 pub fn set_up() -> (web.Client, web.Client) {
   url = settings.url("URL") else panic("URL isn't set")

@@ -4,7 +4,7 @@ import exec
 import json
 import settings
 import web
-import ./built { call, large_job, send, set_up, start }
+import ./built { call, large_job, polyline, send, set_up, start, svg_job }
 
 // They have no minutes, so none of their quotes could ever be accepted.
 fn new_member(sam: web.Client, name: Str) -> web.Client {
@@ -49,6 +49,7 @@ fn main() {
   members = List.filled_by(12, i => new_member(sam, "member{i}"))
   fill_with_quotes(members)
   _ = call(latecomer, "POST", "/jobs", large_job(1), 507)
+  _ = call(latecomer, "POST", "/jobs/svg", svg_job(polyline(50_001)), 507)
 
   _ = call(machine, "POST", "/jobs/{to_cut}/start", "", 200)
   halfway = `{"outcome":"fault","at":{"layer":0,"pass":50,"segment":0,"along_mm":0}}`

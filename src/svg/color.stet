@@ -3,9 +3,13 @@ import colors
 
 pub type Color = no_stroke | rgb(u32)
 
+// No color needs more bytes, and `colors.parse` can take ten times a text's size in memory.
+const longest_spelling = 200
+
 // Reads `#rgb`, `#rrggbb`, `rgb()`, a CSS name or `none`. One that's see-through isn't read, or
 // `transparent` would be cut as black.
 pub fn parse(text: Str) -> Color? {
+  if text.trim().size > longest_spelling { return none }
   lower = text.trim().lower_ascii()
   if lower == "none" { return :no_stroke }
 

@@ -13,6 +13,8 @@ test "colors are compared by value" {
   expect respelled(red) == "#ff0000"
 }
 
+test "a very long text isn't read" { expect respelled("rgb(0,0,0{" ".repeat(200)})") is none }
+
 test respelled {
   "navy"         => "#000080"
   "#1a2"         => "#11aa22"

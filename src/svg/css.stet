@@ -159,7 +159,7 @@ fn stroke_value(text: Str) -> Value {
     if text.starts_with("url(") {
       "a gradient or pattern stroke"
     } else {
-      "the stroke {excerpt(text)}"
+      "the stroke {text.first_bytes(30)}"
     }
   )
 }
@@ -212,7 +212,11 @@ fn Sheet.add_rule(edit self, selectors: Str, block: Str) {
       fail too_complex(max_declarations, "styles for classes")
     }
 
-    @classes.get_or_insert(class, Style {}).add_all(style)
+    if edit @classes.get(class) is some(known) {
+      known.add_all(style)
+    } else {
+      @classes[class] = style
+    }
   }
 }
 

@@ -184,8 +184,8 @@ fn acts_on_others(element: Element) -> Bool {
 fn text_inside(edit reader: Reader) -> Text {
   var text = ""
   loop {
-    match reader.next() {
-      some(:text(more)) => text.add(more)
+    match take reader.next() {
+      some(:text(more)) => if text.is_empty() { text = more } else { text.add(more) }
       some(:open(_)) => reader.skip_element()
       some(:close) | none => return text
     }
