@@ -6,12 +6,13 @@ import json
 import time
 import server/scenarios { day, kill, Reply, start, TestClient, wait }
 import ./drawing { Layer }
+import ./svg/samples { file_with }
 import ./workshop {
-  enroll, finished, id_of, log_in, new_machine, set_allowance, strip, with_server,
+  enroll, finished, id_of, log_in, new_machine, set_allowance, strip, svg_job, with_server,
 }
 
 type Member = ann | bo
-type Drawing = strip | panel
+type Drawing = strip | panel | svg_strip
 type Slot = Int where 0 <= it <= 3
 type Reach = Int where 0 <= it <= 25  // how far a run gets, in 25ths of the path
 type RunNumber = Int where 1 <= it <= 3
@@ -51,8 +52,15 @@ const panel = """
       \{"type":"arc","center":[121.830989,240],"radius":31.830989,"start_angle":180,"sweep":180}]}]}
   """
 
+// What `POST /jobs` would be sent for it.
 fn Drawing.body(self) -> Text {
-  if self is :strip { strip(50) } else { panel }
+  if self is :panel { panel } else { strip(50) }
+}
+
+fn Drawing.submit(self, client: TestClient) -> Reply {
+  if self is not :svg_strip { return client.post("/jobs", @body()) }
+  file = file_with("<path d='M0 100h100' stroke='red'/>")
+  client.post("/jobs/svg", svg_job(file, `{"color":"red","speed":10,"power":50,"passes":2}`))
 }
 
 fn layers_in(body: Str) -> List<Layer> { json.parse(body).at("layers").decode<List<Layer>>() }
@@ -64,7 +72,7 @@ fn Drawing.strokes(self) -> List<Stroke> {
   cool = Stroke { layer: 0, pass: 0, segment: 0, travel_mm: 0, cutting_ms: 10_005, power: 50 }
   hot = Stroke { ..cool, travel_mm: 90, cutting_ms: 5010, power: 100 }
   match self {
-    :strip => [cool, Stroke { ..cool, pass: 1, travel_mm: 100 }]
+    :strip | :svg_strip => [cool, Stroke { ..cool, pass: 1, travel_mm: 100 }]
     :panel => [
       hot,
       Stroke { ..hot, segment: 1 },
@@ -173,7 +181,7 @@ fn Model.price(self, drawing: Drawing) -> List<Int> {
 }
 
 fn Model.new_job(self, member: Member, drawing: Drawing) -> ModelJob? {
-  reply = @client(member).post("/jobs", drawing.body())
+  reply = drawing.submit(@client(member))
   expect outcome(reply) == if @is_too_hot(drawing) { "power_over_limit" } else { "ok" }
   if @is_too_hot(drawing) { return none }
 
@@ -465,5 +473,20 @@ test "shutting one member out leaves the other's jobs, and faults can still be f
     :cut(1, 25, false),
     :shut_out(:bo),
     :shut_out(:ann),
+  ])
+}
+
+test "a job from a file is limited, charged, forgiven and expired as any other is" with scenarios {
+  follow([
+    :replace(0, :ann, :svg_strip),
+    :accept(0),
+    :cut(0, 7, true),
+    :forgive(0, 1),
+    :meddle(0),
+    :cut(0, 25, false),
+    :replace(3, :bo, :svg_strip),
+    :set_limit(:neither),
+    :replace(0, :ann, :svg_strip),
+    :next_month,
   ])
 }

@@ -196,3 +196,14 @@ test "files that arrive together each get their own answer" with scenarios {
     expect account_of("ann").at("open_jobs").int() == 2
   })
 }
+
+test "a file's own text is never saved, logged or followed" with scenarios {
+  with_ann(ann => {
+    since = scenarios.checkpoint()
+    link = "<a href='http://example.com/unsaved'><title>unsaved</title>{bottom_edge}</a>"
+    expect upload(ann, link).status() == 201
+    expect upload(ann, "<image id='unsaved' href='http://example.com/a.png'/>").contains("unsaved")
+    expect scenarios.count_writes_containing("unsaved") == 0
+    expect since.places_reached("unsaved").is_empty() and since.outgoing_calls("GET").is_empty()
+  })
+}
