@@ -113,6 +113,11 @@ fn Walk.cut(edit self, shape: Shape, element: Element, context: Context) -> Bool
         message: "The {element.label()} goes more than 0.1 mm off the page.",
       }
     }
+
+    if not context.to_machine.is_precise_at(piece.from)
+        or not context.to_machine.is_precise_at(piece.to) {
+      fail unsupported("The size of the numbers that place {element.label()}")
+    }
   })
 
   @segment_count += pen.segments.size

@@ -100,6 +100,17 @@ test "anything else that could be seen, or could change what's seen, is refused"
   expect outcome(with_line(content)) == "unsupported"
 }
 
+test "a shape isn't cut where rounding may have moved it" {
+  content = each(
+    "<line x1='1e15' x2='1000000000000010.07' transform='translate(-1e15)'/>",
+    "<line x2='2' transform='translate(1e17) translate(5) translate(-1e17)'/>",
+  )
+
+  expect outcome(with_line(content)) == "unsupported"
+  expect outcome(with_line("<line x1='1e9' x2='1000000002' transform='translate(-1e9)'/>")) == "1 2"
+  expect outcome(with_line("<line x2='1e15'/>")) == "off_page"
+}
+
 test message_for {
   "<text id='label'/>"                                  => `The text "label" isn't supported.`
   "<g id='a' mask='url(#m)'><rect id='b'/></g>"         => `The rect "b" can't be cut: mask on g "a" isn't supported.`

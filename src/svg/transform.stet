@@ -11,6 +11,7 @@ pub data Transform {
   d: F64 = 1.0,
   e: F64 = 0.0,
   f: F64 = 0.0,
+  reach: F64 = 0.0,  // a bound on the longest shift that went into it, even one that was undone
 }
 
 pub fn Transform.point(self, point: Vector) -> Vector {
@@ -27,7 +28,17 @@ pub fn Transform.after(self, inner: Transform) -> Transform {
   x_axis = @offset(Vector { x: inner.a, y: inner.b })
   y_axis = @offset(Vector { x: inner.c, y: inner.d })
   origin = @point(Vector { x: inner.e, y: inner.f })
-  Transform { a: x_axis.x, b: x_axis.y, c: y_axis.x, d: y_axis.y, e: origin.x, f: origin.y }
+  reach = max(@reach, @stretch() * max(inner.reach, inner.e.abs() + inner.f.abs()))
+  Transform { a: x_axis.x, b: x_axis.y, c: y_axis.x, d: y_axis.y, e: origin.x, f: origin.y, reach }
+}
+
+// A bound on how much longer it makes anything.
+fn Transform.stretch(self) -> F64 { @a.abs() + @b.abs() + @c.abs() + @d.abs() }
+
+// A point may land on the page as the difference of two huge numbers, whose rounding then shows.
+// Below this size, that's under a ten-thousandth of a unit.
+pub fn Transform.is_precise_at(self, point: Vector) -> Bool {
+  max(@reach, @stretch() * point.length()) < 1e11
 }
 
 // Whether it squashes the plane onto a line, as nearly as rounding can show.
