@@ -91,8 +91,8 @@ Each has the answer that the service gives today.
 - The limits of 100 layers and 10 m apply to what's cut, and get 400. The list of colors may be longer,
   or empty, and the page may be larger.
 - A layer that has `"skip":true` and also a speed, power or passes gets 400.
-- Broken XML is refused first, and unlisted colors only if nothing else is wrong with the file. Other
-  faults are reported one at a time.
+- A file's faults are reported one at a time. Unlisted colors are reported only if nothing else is
+  wrong with it.
 - A skipped shape's numbers, transform and path data still mustn't be broken. A hidden shape's may be.
 - A negative size or radius, an odd count of `points`, and a `viewBox` with no area get `bad_svg`.
 - A shape's lengths may be in the page's units or in percent. Units such as `em` are unsupported.
@@ -103,4 +103,7 @@ Each has the answer that the service gives today.
   it might show that.
 - A file whose root has no namespace is read as SVG, and the prefixes `inkscape` and `sodipodi` needn't
   be declared.
+- A shape that reaches the page only as the difference of numbers over 100,000 km is unsupported, since
+  rounding could have moved it.
+- An account with no allowance gets 403 before its request is read. Files are converted one at a time.
 - Converted coordinates and angles are rounded to six decimal places.

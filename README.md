@@ -50,6 +50,48 @@ old account keeps its charges, so allow for this month's when you set the new al
     api $laser PUT /jobs/$job/runs/2 '{"outcome":"finished"}'
     api $ann GET /allowance
 
+## A job from an SVG file
+
+    # Ann cuts the red outline, and leaves out the blue guide.
+    svg="<svg xmlns='http://www.w3.org/2000/svg' width='200mm' height='100mm' viewBox='0 0 200 100'>"
+    svg+="<rect x='10' y='10' width='80' height='40' rx='5' stroke='red'/>"
+    svg+="<line y1='30' x2='200' y2='30' stroke='#00f' stroke-dasharray='2 1'/></svg>"
+    api $ann POST /jobs/svg '{"name":"tag","material":"plywood-3mm","svg":"'"$svg"'","layers":[
+      {"color":"red","speed":15,"power":80,"passes":1},
+      {"color":"blue","skip":true}]}'
+
+The reply is a quote like any other, plus `"size_mm":[80,40]`, the width and height of all that's cut.
+**Check that size.** A px, or a number with no unit, is a 96th of an inch, so a file that assumes 72 px
+to the inch, as Illustrator's may, comes out a quarter too small. Give the root a `width` and `height`
+in mm or inches, and a `viewBox`.
+
+The page's bottom left corner is the machine's (0, 0). Paths, lines, polylines, polygons, rects, circles
+and ellipses are cut, with their groups' transforms. Circular arcs stay arcs, and other curves become
+lines within 0.05 mm of them. Layers are cut in the request's order, and their shapes in the file's.
+
+A shape's color is its `stroke`, from an attribute, its `style` or a class. Write it as `#rgb`,
+`#rrggbb`, `rgb()` or a CSS name. Fill, stroke width and opacity are ignored. Every color in the file has
+to be listed, and `none`, for shapes with no stroke, can only be skipped. A skipped shape needn't be
+supported or on the page. What's hidden is ignored, and only the converted drawing is kept.
+
+| Refusal | Why |
+|-|-|
+| 400 `bad_svg` | Broken XML, numbers, transforms or path data, or a declared entity |
+| 400 `bad_request` | A color that's unreadable or listed twice, more than 100 layers, or a cut beyond 10 m |
+| 413 `too_many_segments` | More than 50,000 segments after conversion |
+| 413 `too_complex` | More than 10,000 nested elements, attributes on one element or namespaces at once, or 100,000 styles for classes |
+| 422 `no_size` | The root has no positive `width` or `height` in mm, cm, in, pt, pc or px |
+| 422 `off_page` | A cut is more than 0.1 mm outside the page |
+| 422 `unknown_color` | The message names the colors that aren't listed |
+| 422 `nothing_to_cut` | Everything is hidden, skipped or too short |
+| 422 `unsupported` | The message names it, and any `id`. See below |
+
+Text, images, `use` (clones), a nested `svg`, `switch`, clipping, masks, filters, markers, dashes,
+scripts and animation are unsupported. So are gradient strokes and other ways of writing a color, such
+as `currentColor` or `transparent`; selectors other than a single class; `@media`, `@import` and linked
+style sheets; a transform or a shape's geometry in CSS; and a transform on the root. Convert text and
+clones to paths in your editor.
+
 ## The API
 
 Lengths are in mm, speeds in mm/s and power in percent. Angles are in degrees, counterclockwise from
@@ -63,6 +105,7 @@ of jobs and members take `?limit=` and `?from=`, which is the previous page's `n
 | `GET /materials`, `/settings` | member | The power limits, and how the machine moves and wears |
 | `GET /allowance` | member | This month's allowance, and what's charged, held and available |
 | `POST /jobs` | member | A quote, with `fits_allowance` and `expires_at`. It costs nothing |
+| `POST /jobs/svg` | member | The same from an SVG file, with `size_mm` |
 | `GET /jobs` | member | Their own jobs, newest first |
 | `GET /jobs/:id`, `/jobs/:id/layers` | its member, steward, machine | A job with its runs, and its drawing |
 | `POST /jobs/:id/accept` | its member | Holds the quote's time, and queues the job, unless the quote's time is up |
@@ -136,6 +179,13 @@ Only tested:
 - A segment's length in millimeters, and the estimates of time and wear. They're compared with cases
   worked out by hand, and with a walk along generated drawings. No stretch of a generated path is
   crossed faster than the head can move.
+- Converting an SVG file: that what's visible is cut once, where it was drawn, and nothing else is.
+  Generated curves under generated transforms are compared with their own formulas. Colors, hiding and
+  refusals are compared with cases written by hand, and no file from a real editor has been tried. The
+  proofs above begin at the converted drawing, which is priced by the same code as `POST /jobs`.
+- That the largest and most awkward files are answered within 10 seconds on a server of 256 MB, and that
+  a file's text isn't saved or logged. The compiler checks that converting one can't open or fetch
+  anything.
 - Who may appoint a steward or make a machine key, and that a dismissed steward's keys stop working.
 - That a quote whose time is up does become `expired`, and loses its drawing.
 - Who may shut an account out, and that doing so ends its sessions, refuses its logins, revokes its
