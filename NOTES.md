@@ -3,10 +3,10 @@
 ## Open questions
 Each has the answer that the service gives today.
 
-- **Should text be left out when its color is skipped?** It isn't. Only shapes can be skipped, so
-  visible text, an image, a `use` or a nested `svg` is refused whatever its stroke. Hiding it works.
-- **Should a long run of pieces that are each too short be dropped?** It isn't, since that would leave
-  a visible line uncut. Once such a run has gone 0.005 mm, it's cut as one line.
+- **Is skipped path charged?** It isn't. The ticket doesn't say, and rule 2 has members pay only for the
+  path that was completed. So a job that skips some finishes for less than its quote.
+- **Should skipping give back the skipped path's time at once?** It doesn't. The job holds the rest of
+  its quote until it's finished or canceled, as any other does, and that time is free again then.
 
 ## Rules that must always hold
 1. I never pay more for a job than the quote that I accepted.
@@ -29,13 +29,17 @@ Each has the answer that the service gives today.
 14. A job from my SVG file costs exactly what its drawing would if I sent that to `POST /jobs`.
 15. Nothing that a file refers to is opened or fetched, no file stalls the service or exhausts its
     memory, and only the converted drawing is kept.
+16. Once I've skipped ahead, the machine is never sent back to what I skipped, even after another stop
+    or a restart.
+17. If my request to resume is refused, my job stays exactly as it was.
 
 ## Other rules
 - Charges are laser time, and not money. Tube wear is charged as extra time. Nobody goes over their
   allowance: a quote that doesn't fit can't be accepted.
 - The calendar month, in UTC, in which a run ends pays for it. That month gets back what's forgiven,
   even if it's over.
-- Forgiven path isn't charged when the job resumes. The job goes on from where it stopped.
+- Forgiven path isn't charged when the job resumes. The job goes on from where it stopped, unless its
+  member skips ahead.
 - Anyone may make an account, but it can't submit jobs until a steward gives it an allowance.
 - Short lines are slowed only for their corners, so a curve that's made of them can cost less than the
   same curve as an arc.
@@ -62,7 +66,10 @@ Each has the answer that the service gives today.
   Nobody can change or reset another's password.
 - Part of a segment is charged by its share of the segment's length, rounded down. The travel to a
   segment is charged once any of it is cut. Going back to where a job stopped is free.
-- A run that stops short of an earlier one is free, and the job keeps the further place.
+- A run that stops short of an earlier one, or in path that was skipped, is free, and the job keeps the
+  further place.
+- After a skip, the travel to the new layer is charged as it was quoted, from the end of the layer
+  before, wherever the head really is.
 - A report may be up to 0.01 mm past the end of its segment. One that's off the path gets 422, and the
   run goes on. A different report of a run that has ended gets 409.
 - Ends within 0.01 mm of each other are joined, and cutting across the gap is part of the next
@@ -74,7 +81,7 @@ Each has the answer that the service gives today.
   the next month, and unused allowance doesn't.
 - Lowering an allowance doesn't undo a job that has been accepted.
 - A material with no limit is refused. A lowered limit doesn't stop a run that has begun. It applies
-  to every layer of a job that resumes, even those that are already cut.
+  to every layer of a job that resumes, even those that are already cut or are being skipped.
 - A job's drawing is deleted once it's finished, canceled or expired. Its quote and runs are kept.
 - Any steward can appoint another, and only the head steward can dismiss one. A steward may set their
   own allowance and forgive their own runs, and a forgiven run shows who forgave it.
@@ -96,6 +103,10 @@ Each has the answer that the service gives today.
 - A skipped shape's numbers, transform and path data still mustn't be broken. A hidden shape's may be.
 - A negative size or radius, an odd count of `points`, and a `viewBox` with no area get `bad_svg`.
 - A shape's lengths may be in the page's units or in percent. Units such as `em` are unsupported.
+- Only shapes can be skipped, so visible text, an image, a `use` or a nested `svg` is refused whatever
+  its color. Hiding it works.
+- A long run of pieces that are each too short is cut, and not dropped. Once such a run has gone
+  0.005 mm, it's cut as one line.
 - A shape whose transform flattens it, as `scale(1,0)` does, is hidden, as SVG says.
 - A link (`a`) is a group. An ellipse that's circular once transformed is an arc.
 - A style rule with another kind of selector is ignored if it sets nothing that could change a cut.
