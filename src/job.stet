@@ -54,7 +54,7 @@ pub type Job {
   pub readonly quote: Quote,
   pub readonly quoted_at: Moment,
   pub readonly status: Status,
-  pub readonly reached: Position = meter.beginning,  // the furthest that any run has come
+  pub readonly reached: Position = meter.beginning,  // all path before it is cut or skipped
   pub readonly runs: List<Run> = [],
 }
   // However often a job stops and resumes, its runs add up to no more than its quote.
@@ -63,11 +63,14 @@ pub type Job {
   // Nothing is charged until the quote has been accepted.
   claim @status is not :quoted or @runs.is_empty()
 
-  // Only `end_run` charges anything or moves the job along its path.
+  // Only `end_run` charges anything.
   claim every method except [end_run] {
-    @reached == old @reached
-      and @runs.map(run => run.charge_ms) == (old @runs).map(run => run.charge_ms)
+    @runs.map(run => run.charge_ms) == (old @runs).map(run => run.charge_ms)
   }
+
+  // Only a run or a skip moves the job along its path, and neither moves it back.
+  claim every method except [end_run, skip_to] { @reached == old @reached }
+  claim every method { @reached >= old @reached }
 
   claim every method { @quote == old @quote }
 
@@ -98,12 +101,12 @@ pub fn Job.new(name: Str, material: Str, plan: Plan, now: Moment) -> Job {
   }
 }
 
-// What the path costs as far as the job has reached.
+// What the path costs as far as the job has reached, apart from any that it skipped.
 fn Job.metered_ms(self) -> Int { @runs.sum(run => run.charge_ms) }
 
 fn Job.is_metered_by(self, job_meter: Meter) -> Bool {
   job_meter.cost_to(job_meter.end()) == @quote.total_ms
-    and job_meter.cost_to(@reached) == @metered_ms()
+    and job_meter.cost_to(@reached) >= @metered_ms()
 }
 
 // What the member has paid.
@@ -190,7 +193,7 @@ pub fn Job.start(edit self) {
   @status = :running
 }
 
-// Ends the current run, and charges it for the path that no earlier run had completed.
+// Ends the current run, and charges it for the path that it completed beyond where it began.
 pub fn Job.end_run(edit self, job_meter: Meter, report: Report, reporter: Reporter, now: Moment) {
   require @is_metered_by(job_meter)
 
@@ -200,7 +203,10 @@ pub fn Job.end_run(edit self, job_meter: Meter, report: Report, reporter: Report
       :stopped(stop) | :fault(stop) => job_meter.is_on_path(stop.at)
     })
 
-  claim @runs.sum(run => run.charge_ms) == job_meter.cost_of_path(@reached)
+  // The path that's behind the job and wasn't charged is still just what was skipped.
+  claim job_meter.cost_of_path(@reached) - @runs.sum(run => run.charge_ms)
+    == job_meter.cost_of_path(old @reached) - (old @runs).sum(run => run.charge_ms)
+
   claim if fails { identical(self, old self) }
   claim if succeeds {
     match report {
@@ -236,7 +242,7 @@ pub fn Job.end_run(edit self, job_meter: Meter, report: Report, reporter: Report
   reached = max(@reached, at)
   proof meter.cost_only_grows(job_meter, @reached, reached)
   proof meter.cost_only_grows(job_meter, at, job_meter.end())
-  charge_ms = job_meter.cost_to(reached) - @metered_ms()
+  charge_ms = job_meter.cost_to(reached) - job_meter.cost_to(@reached)
   @runs.push(Run { report, ended_at: now, charge_ms, reported_by: reporter })
   @reached = reached
   @status = if report is :finished { :finished } else { :stopped }
@@ -256,6 +262,24 @@ pub fn Job.resume(edit self) {
 
   if @status is not :stopped { fail @wrong_status() }
   @status = :accepted
+}
+
+// Has the next run begin at the start of a later layer. What's passed over is never charged.
+pub fn Job.skip_to(edit self, layer: Int, layer_count: Size) {
+  claim succeeds == (old @reached.layer < layer < layer_count)
+  claim if fails { identical(self, old self) }
+  claim if succeeds {
+    @reached == Position { layer, pass: 0, segment: 0, along_mm: 0 }
+  }
+
+  claim identical(self, Job { ..old self, reached: @reached })
+
+  if layer <= @reached.layer or layer >= layer_count { fail bad_layer() }
+  @reached = Position { ..meter.beginning, layer }
+}
+
+pub fn bad_layer() -> error.Error {
+  error.new(422, "That isn't one of the job's later layers.", code: "bad_layer")
 }
 
 pub fn Job.forgive(edit self, number: Int, steward: Str) {

@@ -8,9 +8,9 @@ fn strip() -> Plan {
   Plan { layers: [layer], meter: pricing.meter_for(Settings {}, [layer]) }
 }
 
-fn running() -> Job {
-  var job = Job("strip", "plywood", strip(), Moment.epoch())
-  job.accept(20_493)
+fn running(plan: Plan = strip()) -> Job {
+  var job = Job("strip", "plywood", plan, Moment.epoch())
+  job.accept(job.quote.total_ms)
   job.start()
   job
 }
@@ -54,6 +54,30 @@ test "a run that stops short of an earlier one is free, and the job keeps its pl
   job.restart()
   job.report(:stopped(stop_at(0, 39)))
   expect job.charged_ms() == 4002 and job.reached == stop_at(0, 40).at
+}
+
+// Three layers like the strip's. The second and the third each begin with 483 ms of travel.
+fn three_strips() -> Plan {
+  layers = List.filled(3, strip().layers[0])
+  Plan { layers, meter: pricing.meter_for(Settings {}, layers) }
+}
+
+test "a job pays for the layer that it skips to and the travel to it, and not for what it skipped" {
+  plan = three_strips()
+  var job = running(plan)
+  job.end_run(plan.meter, :stopped(stop_at(0, 40)), :machine, Moment.epoch())
+  job.skip_to(2, 3)
+  job.restart()
+  job.end_run(plan.meter, :finished, :machine, Moment.epoch())
+  expect job.runs.map(run => run.charge_ms) == [4002, 483 + 20_493]
+}
+
+test "a job skips only to a later layer that it has" {
+  var job = running(three_strips())
+  job.skip_to(1, 3)
+  layer = each(Int.min_value(), -1, 0, 1, 3, Int.max_value())
+  expect job.skip_to(layer, 3) fails error.Error { status: 422, .. }
+  expect job.reached == Position { layer: 1, pass: 0, segment: 0, along_mm: 0 }
 }
 
 test "a report from beyond the path is refused, and the run goes on" {

@@ -111,8 +111,26 @@ fn names_its_reporter(was: Private<Job>?, now: Private<Job>?, user_id: Str) -> B
   }
 }
 
-// A job moves along its path only with a new run. That run is dated now, and is charged by the
-// meter that was saved with the quote.
+// Without a new run, a job moves along its path only as it resumes, and to the start of one of its
+// later layers.
+fn State.skips_only_on_resuming(self, id: Str, was: Private<Job>?, now: Private<Job>?) -> Bool {
+  earlier = job_in(was) else return true
+  later = job_in(now) else return true
+  if later.runs.size > earlier.runs.size or later.reached == earlier.reached { return true }
+
+  layer = later.reached.layer
+  has_layer = @plans.read(id, stored => {
+    plan_in(stored) is some(plan) and layer < plan.meter.layer_count
+  })
+
+  earlier.status is :stopped
+    and later.status is :accepted
+    and has_layer == true
+    and layer > earlier.reached.layer
+    and later.reached == Position { layer, pass: 0, segment: 0, along_mm: 0 }
+}
+
+// A new run is dated now, and is charged by the meter that was saved with the quote.
 fn State.charges_new_path(
   self,
   id: Str,
@@ -122,7 +140,7 @@ fn State.charges_new_path(
 ) -> Bool {
   earlier = job_in(was) else return true
   later = job_in(now) else return true
-  run = later.runs.get(earlier.runs.size) else return later.reached == earlier.reached
+  run = later.runs.get(earlier.runs.size) else return true
   matches = @plans.read(id, stored => {
     plan_in(stored) is some(plan) and is_metered(run, plan.meter, earlier.reached, later.reached)
   })

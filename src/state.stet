@@ -195,6 +195,13 @@ pub State is saved_state.Stored {
     past_rule = tx.keeps_rule("a job keeps its runs, and never goes back", past_is_fixed)
     proved require past_rule
 
+    skips_on_resuming = jobs.all_changes(before.jobs, (id, was, now) => {
+      before.skips_only_on_resuming(id, was, now)
+    })
+
+    skip_rule = tx.keeps_rule("a job skips only as it resumes, to a later layer", skips_on_resuming)
+    proved require skip_rule
+
     charged_by_meter = jobs.all_changes(before.jobs, (id, was, now) => {
       before.charges_new_path(id, was, now, tx.now)
     })

@@ -335,6 +335,50 @@ test "a run is charged by the job's own meter, at the time that it ends" {
   })
 }
 
+// Ann's job "a" has two layers, and has stopped in the first.
+fn with_layers_stopped() -> State {
+  layers = List.filled(2, plan_at(50).layers[0])
+  plan = Plan { layers, meter: pricing.meter_for(Settings {}, layers) }
+  var state = workshop()
+  state.jobs.put("a", Private("ann", Job("strips", "plywood", plan, Moment.epoch())))
+  state.plans.put("a", Private("ann", plan))
+  state.accept("a")
+  state.start("a")
+  state.force("a", job => job.end_run(plan.meter, :stopped(stop_at(40)), :machine, Moment.epoch()))
+  state
+}
+
+fn State.resume(edit self, id: Str) { @force(id, job => job.resume()) }
+
+fn State.skip_to(edit self, id: Str, layer: Size) { @force(id, job => job.skip_to(layer, 100)) }
+
+fn State.resume_from(edit self, id: Str, layer: Size) {
+  @resume(id)
+  @skip_to(id, layer)
+}
+
+test "a job skips only as its member resumes it, and to a layer that it has" {
+  rule = "a job skips only as it resumes, to a later layer"
+  var before = with_layers_stopped()
+  expect is_allowed(before, "ann", state => state.resume_from("a", 1))
+  expect not is_allowed(before, each("bo", "sam", "key:1"), state => state.resume_from("a", 1))
+  expect broken_rule(before, "ann", state => state.resume_from("a", 2)) == rule
+
+  expect broken_rule(before, "ann", state => state.skip_to("a", 1)) == rule
+  before.resume("a")
+  expect broken_rule(before, "ann", state => state.skip_to("a", 1)) == rule
+  before.start("a")
+  expect broken_rule(before, "ann", state => state.skip_to("a", 1)) == rule
+}
+
+test "a job doesn't go back to what it skipped" {
+  var skipped = with_layers_stopped(), resumed = with_layers_stopped()
+  skipped.resume_from("a", 1)
+  resumed.resume("a")
+  expect broken_rule(skipped, "ann", state => state.take_job_from(resumed))
+    == "a job keeps its runs, and never goes back"
+}
+
 test "only a steward forgives a run" {
   before = with_a_ended(:fault(stop_at(0)))
   expect is_allowed(before, "sam", state => state.force("a", job => job.forgive(1, "sam")))

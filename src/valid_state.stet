@@ -12,13 +12,13 @@ spec fn State.is_valid(self) -> Bool {
 
 pub proof fn new_state_is_valid() { claim State {}.is_valid() }
 
-// The drawing is within the job's power, the meter follows the drawing, and the job's quote and
-// charges are the meter's.
+// The drawing is within the job's power, the meter follows the drawing, and the job's quote is the
+// meter's. Its charges are for path that's behind it, though it may have skipped some of that.
 spec fn agrees_with(job: Job, plan: Plan) -> Bool {
   (every layer in plan.layers { layer.power <= job.power })
     and pricing.follows(plan.meter, plan.layers)
     and job.quote.total_ms == plan.meter.cost_of_path(plan.meter.end())
-    and job.runs.sum(run => run.charge_ms) == plan.meter.cost_of_path(job.reached)
+    and job.runs.sum(run => run.charge_ms) <= plan.meter.cost_of_path(job.reached)
 }
 
 // The harm that the power limit is there to prevent: the machine never begins a drawing that has a
