@@ -68,6 +68,8 @@ Each has the answer that the service gives today.
   segment is charged once any of it is cut. Going back to where a job stopped is free.
 - A run that stops short of an earlier one, or in path that was skipped, is free, and the job keeps the
   further place.
+- A `from_layer` is written in digits, as the API's other whole numbers are, so `1.0` and `1e0` get 400.
+  So does a body with any other field. That 400 comes before the refusals that are about the job.
 - After a skip, the travel to the new layer is charged as it was quoted, from the end of the layer
   before, wherever the head really is.
 - A report may be up to 0.01 mm past the end of its segment. One that's off the path gets 422, and the

@@ -10,7 +10,7 @@ import server/verbs { Verbs }
 import ./access { Entry }
 import ./allowances { Balance }
 import ./drawing { Layer, max_layers, max_segments }
-import ./job { Job, Plan }
+import ./job { bad_layer, Job, Plan }
 import ./job_view { JobPage, JobView, view_of }
 import ./machine_keys { open_to_machine }
 import ./materials { MaterialName }
@@ -125,11 +125,31 @@ fn accept(caller: SignedIn<Text>, request: Request, id: Str) -> Response {
   })
 }
 
-fn resume(caller: SignedIn<Text>, request: Request, id: Str) -> Response {
+// This isn't an Int, since a number that's too large for one is still just a bad layer.
+type WholeNumber = json.Number
+  where it.source.trim_prefix("-").bytes.all(byte => byte.is_digit()),
+    "must be a whole number, without a point or an exponent"
+
+data Resumption is Json { from_layer: WholeNumber? }
+
+fn resume(
+  caller: SignedIn<Text>,
+  request: Request,
+  id: Str,
+  body: http.Body,
+  resumption: http.Later<Resumption>,
+) -> Response {
+  from_layer = if body.bytes.is_empty() { none } else { resumption.read().from_layer }
   database.write(request, caller, (state, tx) => {
-    var entry = access.entry_to(:order, state, access.writer_for(tx), id)
+    viewer = access.writer_for(tx)
+    var entry = access.entry_to(:order, state, viewer, id)
     materials.check_power(state, entry.job)
     entry.job.resume()
+    if from_layer is some(number) {
+      layer = number.int() else fail bad_layer()
+      entry.job.skip_to(layer, access.meter(state, viewer, id).layer_count)
+    }
+
     state.save(entry)
     http.json_of(200, view_of(entry))
   })

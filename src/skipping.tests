@@ -1,0 +1,201 @@
+// Scenes in which a member resumes a job from a later layer.
+import json
+import server/scenarios { kill, Reply, start, TestClient }
+import ./meter { Along, Position }
+import ./svg/samples { file_with }
+import ./workshop {
+  accepted_job, enroll, finished, log_in, new_machine, quoted_job, red_layer, run, svg_job,
+  with_server,
+}
+
+// Its layers cost 20,988, 3,341 and 10,011 ms, which makes 34,340.
+const three_layers = """
+  \{"name":"bracket","material":"plywood","layers":[
+    \{"speed":15,"power":50,"passes":3,"segments":[\{"type":"line","from":[0,0],"to":[100,0]}]},
+    \{"speed":15,"power":50,"passes":1,"segments":[\{"type":"line","from":[100,0],"to":[100,50]}]},
+    \{"speed":15,"power":80,"passes":1,"segments":[\{"type":"line","from":[100,50],"to":[0,50]}]}]}
+  """
+
+fn at(layer: Size, pass: Size, along_mm: Along) -> Position {
+  Position { layer, pass, segment: 0, along_mm }
+}
+
+// The path as far as here costs 10,494 ms.
+const midway = at(0, 1, 50)
+
+fn ended_at(position: Position, outcome: Str = "stopped") -> Text {
+  json.object().put("outcome", outcome).put("at", position).finish()
+}
+
+fn cut_from(reply: Reply, field: Str = "cut_from") -> Position {
+  json.decode<Position>(reply.json_at(field))
+}
+
+fn refusal(reply: Reply) -> Text { "{reply.status()} {reply.text_at("error")}" }
+
+// One of Ann's jobs.
+type AnnsJob { ann: TestClient, machine: TestClient, path: Text }
+
+fn with_stopped_job(scene: fn(AnnsJob), stop: Position = midway) {
+  with_server(() => {
+    expect log_in("sam").put("/materials/plywood", `{"max_power":85}`).status() == 200
+    (ann, machine) = (enroll("ann", 120), new_machine())
+    job = AnnsJob { ann, machine, path: accepted_job(ann, three_layers) }
+    expect job.run(ended_at(stop)).int_at("quote.total_ms") == 34_340
+    scene(job)
+  })
+}
+
+fn AnnsJob.show(self) -> Reply { @ann.get(@path) }
+
+fn AnnsJob.run(self, report: Str) -> Reply { run(@machine, @path, report) }
+
+fn AnnsJob.resume(self, body: Str) -> Reply { @ann.post("{@path}/resume", body) }
+
+// `layer` is JSON, and may be of any kind.
+fn AnnsJob.resume_from(self, layer: Str) -> Reply { @resume(`{"from_layer":` + layer + "}") }
+
+test "a job resumes from the start of a later layer, even after a restart" with scenarios {
+  with_stopped_job(job => {
+    (quote, layers) = (job.show().json_at("quote"), job.ann.get("{job.path}/layers").body)
+    resumed = job.resume_from("1")
+    expect resumed.status() == 200 and resumed.text_at("status") == "accepted"
+    expect cut_from(resumed) == at(1, 0, 0)
+    expect cut_from(job.machine.get("/queue"), "jobs.0.cut_from") == at(1, 0, 0)
+
+    kill()
+    start([])
+    started = job.machine.post("{job.path}/start", "")
+    expect started.int_at("current_run") == 2 and cut_from(started) == at(1, 0, 0)
+    expect started.json_at("quote") == quote and job.ann.get("{job.path}/layers").body == layers
+  })
+}
+
+test "a job may skip ahead each time that it stops, and pays only for what was cut" with scenarios {
+  with_stopped_job(job => {
+    _ = job.resume_from("1")
+    expect cut_from(job.run(ended_at(at(1, 0, 20)))) == at(1, 0, 20)
+    expect refusal(job.resume_from("1")) == "422 bad_layer"
+    resumed = job.resume_from("2")
+    expect resumed.status() == 200 and cut_from(resumed) == at(2, 0, 0)
+    expect job.run(finished).int_at("charged_ms") == 10_494 + 1336 + 10_011
+  })
+}
+
+test "a layer that isn't a later one, or isn't a whole number, is refused and changes nothing"
+    with scenarios {
+  with_stopped_job(job => {
+    before = job.show()
+    expect before.text_at("status") == "stopped" and cut_from(before) == midway
+    for layer in ["0", "3", "-1", "9223372036854775807", "9".repeat(60_000), "-" + "9".repeat(20)] {
+      expect refusal(job.resume_from(layer)) == "422 bad_layer"
+      expect job.show().body == before.body
+    }
+
+    for layer in ["1.5", `"next"`, `"1"`, `"9007199254740993"`, "1.0", "1e0", "true", "[1]"] {
+      expect job.resume_from(layer).status() == 400
+      expect job.show().body == before.body
+    }
+
+    // A slip in the body mustn't send the machine over the same layer again.
+    for body in [`{"layer":1}`, `{"from_layer":1`, "from_layer=1", "1"] {
+      expect job.resume(body).status() == 400
+      expect job.show().body == before.body
+    }
+
+    resumed = job.resume_from("2")
+    expect resumed.status() == 200 and cut_from(resumed) == at(2, 0, 0)
+  })
+}
+
+test "with no layer, a job resumes where it stopped" with scenarios {
+  with_stopped_job(job => {
+    resumed = job.resume(each("", `{}`, `{"from_layer":null}`))
+    expect resumed.status() == 200 and cut_from(resumed) == midway
+    expect job.run(finished).int_at("charged_ms") == 34_340
+  })
+}
+
+test "going on from the very end of a layer skips nothing, and costs the whole quote"
+    with scenarios {
+  with_stopped_job(stop: at(0, 2, 100), scene: job => {
+    expect job.show().int_at("charged_ms") == 20_988
+    expect cut_from(job.resume_from("1")) == at(1, 0, 0)
+    expect job.run(finished).int_at("charged_ms") == 34_340
+  })
+}
+
+test "only its member skips a job, and only within its material's limit" with scenarios {
+  with_stopped_job(job => {
+    (bo, sam, before) = (enroll("bo", 120), log_in("sam"), job.show().body)
+    body = each(`{"from_layer":1}`, `{"from_layer":9}`, `{"from_layer":99999999999999999999}`)
+    expect bo.post("{job.path}/resume", body).status() == 404
+    expect sam.post("{job.path}/resume", body).status() == 403
+    expect job.machine.post("{job.path}/resume", body).status() == 401
+
+    _ = sam.put("/materials/plywood", `{"max_power":70}`)
+    expect refusal(job.resume(body)) == "422 power_over_limit"
+    expect job.show().body == before
+  })
+}
+
+test "only a stopped job skips, whatever the layer" with scenarios {
+  with_stopped_job(stopped => {
+    (ann, layer) = (stopped.ann, each("1", "9", "99999999999999999999"))
+    job = AnnsJob { ..stopped, path: quoted_job(ann, three_layers) }
+    expect refusal(job.resume_from(layer)) == "409 wrong_status"
+    for (client, verb) in [(ann, "accept"), (job.machine, "start")] {
+      before = client.post("{job.path}/{verb}", "").body
+      expect refusal(job.resume_from(layer)) == "409 wrong_status"
+      expect job.show().body == before
+    }
+
+    // These two no longer have a drawing to look the layer up in.
+    expect job.machine.put("{job.path}/runs/1", finished).status() == 200
+    expect ann.post("{stopped.path}/cancel", "").status() == 200
+    for closed in [job, stopped] {
+      expect refusal(closed.resume_from(layer)) == "409 wrong_status"
+    }
+  })
+}
+
+test "skipped path isn't charged, and its time is free again once the job is over" with scenarios {
+  with_stopped_job(job => {
+    (layer, rest_ms) = each(("1", 3341 + 10_011), ("2", 10_011))
+    resumed = job.resume_from(layer)
+    expect resumed.int_at("charged_ms") == 10_494 and resumed.int_at("held_ms") == 34_340 - 10_494
+    expect job.run(finished).int_at("runs.1.charge_ms") == rest_ms
+    expect job.ann.get("/allowance").int_at("available_ms") == 120 * 60_000 - 10_494 - rest_ms
+  })
+}
+
+test "a report from skipped path is free, and doesn't send the machine back" with scenarios {
+  with_stopped_job(job => {
+    _ = job.resume_from("2")
+    expect cut_from(job.machine.put("{job.path}/runs/1", ended_at(midway))) == at(2, 0, 0)
+    stopped = job.run(ended_at(each(at(0, 2, 10), at(1, 0, 50), at(2, 0, 0)), "fault"))
+    expect stopped.int_at("runs.1.charge_ms") == 0 and cut_from(stopped) == at(2, 0, 0)
+
+    kill()
+    start([])
+    expect refusal(job.resume_from("1")) == "422 bad_layer"
+    expect cut_from(job.resume("")) == at(2, 0, 0)
+    expect job.run(finished).int_at("charged_ms") == 10_494 + 10_011
+  })
+}
+
+test "a file's layers are counted as its drawing has them, and not as its colors were listed"
+    with scenarios {
+  with_server(() => {
+    (ann, machine) = (enroll("ann", 120), new_machine())
+    lines = ["blue", "red", "lime"].map(color => "<path d='M0 100h100' stroke='{color}'/>")
+    colors = [`{"color":"blue","skip":true}`, red_layer, red_layer.replace("#ff0000", "lime")]
+    quoted = ann.post("/jobs/svg", svg_job(file_with(lines.join("")), colors.join(",")))
+    job = AnnsJob { ann, machine, path: "/jobs/{quoted.text_at("id")}" }
+    expect ann.post("{job.path}/accept", "").status() == 200
+    _ = job.run(ended_at(at(0, 0, 50)))
+    expect ann.get("{job.path}/layers").int_at("layers.size") == 2
+    expect refusal(job.resume_from("2")) == "422 bad_layer"
+    expect cut_from(job.resume_from("1")) == at(1, 0, 0)
+  })
+}
