@@ -1,7 +1,7 @@
 // Compares the server with a plain model of the rules, over generated sequences of requests.
 //
 // The model sees a job's path as pieces of 20 mm, which it prices by hand when the job is quoted.
-// It remembers which pieces have been cut, and keeps a list of what was charged for them.
+// It remembers which pieces have been cut or skipped, and keeps a list of what was charged.
 import json
 import time
 import server/scenarios { day, kill, Reply, start, TestClient, wait }
@@ -16,6 +16,7 @@ type Drawing = strip | panel | svg_strip
 type Slot = Int where 0 <= it <= 3
 type Reach = Int where 0 <= it <= 25  // how far a run gets, in 25ths of the path
 type RunNumber = Int where 1 <= it <= 3
+type LayerNumber = Int where -1 <= it <= 2
 type Minutes = Int where 0 <= it <= 3
 type WearFactor = Int where 0 <= it <= 2  // the wear at full power, as a multiple of the cutting
 
@@ -27,8 +28,9 @@ table Limit | power: Int {
 
 type Step =
   | accept(Slot)
-  | begin(Slot)             // resume if need be, and start
-  | cut(Slot, Reach, Bool)  // begin if need be, and end there, by a fault or not
+  | begin(Slot)              // resume if need be, and start
+  | cut(Slot, Reach, Bool)   // begin if need be, and end there, by a fault or not
+  | skip(Slot, LayerNumber)  // resume from that layer
   | forgive(Slot, RunNumber)
   | replace(Slot, Member, Drawing)  // cancel, and get a new quote
   | meddle(Slot)                    // the other member tries to order it and to cancel it
@@ -94,7 +96,13 @@ type ModelJob {
   days_old: Int = 0,
   runs: Int = 0,
   cut: Set<Int> = Set(),
+  skipped: Set<Int> = Set(),
 }
+
+fn ModelJob.is_left(self, piece: Int) -> Bool { not @cut.has(piece) and not @skipped.has(piece) }
+
+// The first piece that's still to be cut.
+fn ModelJob.next_piece(self) -> Int { @cut.size + @skipped.size }
 
 fn ModelJob.held_ms(self) -> Int {
   if @status is :quoted | :finished | :canceled | :expired { return 0 }
@@ -218,6 +226,29 @@ fn Model.begin(edit self, slot: Slot) {
   @advance(slot, "start", :accepted, :running)
 }
 
+fn Model.skip(edit self, slot: Slot, layer: LayerNumber) {
+  job = @jobs[slot]
+  strokes = job.drawing.strokes()
+  expected = if @is_too_hot(job.drawing) {
+    "power_over_limit"
+  } else if job.status is not :stopped {
+    "wrong_status"
+  } else if layer > strokes[job.next_piece() / 5].layer and strokes.any(it => it.layer == layer) {
+    "ok"
+  } else {
+    "bad_layer"
+  }
+
+  body = json.object().put("from_layer", layer).finish()
+  expect outcome(@client(job.member).post("{job.path}/resume", body)) == expected
+  if expected != "ok" { return }
+
+  @jobs[slot].status = :accepted
+  for piece in 0..job.piece_ms.size {
+    if job.is_left(piece) and strokes[piece / 5].layer < layer { @jobs[slot].skipped.add(piece) }
+  }
+}
+
 fn Model.cut(edit self, slot: Slot, reach: Reach, is_fault: Bool) {
   @begin(slot)
   month = @month()
@@ -231,7 +262,8 @@ fn Model.cut(edit self, slot: Slot, reach: Reach, is_fault: Bool) {
   job.status = if pieces < job.piece_ms.size { :stopped } else { :finished }
   var ms = 0
   for piece in 0..pieces {
-    if not job.cut.has(piece) { ms += job.piece_ms[piece] }
+    if not job.is_left(piece) { continue }
+    ms += job.piece_ms[piece]
     job.cut.add(piece)
   }
 
@@ -307,6 +339,7 @@ fn Model.take_step(edit self, step: Step) {
     :accept(slot) => @accept(slot)
     :begin(slot) => @begin(slot)
     :cut(slot, reach, is_fault) => @cut(slot, reach, is_fault)
+    :skip(slot, layer) => @skip(slot, layer)
     :forgive(slot, run) => @forgive(slot, run)
     :replace(slot, member, drawing) => @replace(slot, member, drawing)
     :meddle(slot) => for verb in ["accept", "resume", "cancel"] {
@@ -367,12 +400,12 @@ fn Model.compare(self) {
     } else {
       expect layers_in(given.body) == layers_in(job.drawing.body())
 
-      // It's told to go on from the first piece that hasn't been cut.
-      stroke = job.drawing.strokes()[job.cut.size / 5]
+      // It's told to go on from the first piece that hasn't been cut or skipped.
+      stroke = job.drawing.strokes()[job.next_piece() / 5]
       expect shown.int_at("cut_from.layer") == stroke.layer
       expect shown.int_at("cut_from.pass") == stroke.pass
       expect shown.int_at("cut_from.segment") == stroke.segment
-      expect shown.json_at("cut_from.along_mm") == "{job.cut.size % 5 * 20}.000"
+      expect shown.json_at("cut_from.along_mm") == "{job.next_piece() % 5 * 20}.000"
     }
   }
 
@@ -439,6 +472,35 @@ test "a panel keeps its price through faults, new settings, a new month and a cu
     :accept(1),
     :cut(1, 13, true),
     :replace(1, :ann, :panel),
+  ])
+}
+
+test "a panel that skips pays for none of that, through faults, forgiving and a new month"
+    with scenarios {
+  follow([
+    :skip(1, 1),
+    :cut(1, 7, true),
+    :skip(1, 0),
+    :skip(1, 2),
+    :set_limit(:strip),
+    :skip(1, 1),
+    :set_limit(:both),
+    :set_settings(2, true),
+    :skip(1, 1),
+    :crash,
+    :cut(1, 12, true),
+    :forgive(1, 1),
+    :skip(1, 1),
+    :next_month,
+    :cut(1, 22, true),
+    :forgive(1, 3),
+    :cut(1, 25, false),
+    :skip(1, 1),
+    :replace(1, :bo, :panel),
+    :accept(1),
+    :cut(1, 0, false),
+    :skip(1, 1),
+    :shut_out(:bo),
   ])
 }
 
