@@ -6,7 +6,8 @@ import server/scenarios { anonymous }
 import server/two_worlds
 import ./svg/samples { file_with }
 import ./workshop {
-  accepted_job, ended, enroll, log_in, new_machine, red_layer, run, strip, svg_job, with_server,
+  accepted_job, ended, enroll, log_in, new_machine, red_layer, run, strip, svg_job, three_layers,
+  with_server,
 }
 
 fn set_up_customer(name: Str) -> Customer {
@@ -24,6 +25,9 @@ fn set_up_customer(name: Str) -> Customer {
   _ = member.post("{path}/resume", "")
   _ = run(machine, path, ended("fault", 1, 50))
   _ = sam.post("{path}/runs/1/forgive", "")
+  layered = accepted_job(member, three_layers)
+  _ = run(machine, layered, ended("stopped", 0, 50))
+  _ = member.post("{layered}/resume", `{"from_layer":1}`)
   Customer {
     people: [member],
     staff: [sam, machine],

@@ -1,20 +1,13 @@
 // Scenes in which a member resumes a job from a later layer.
 import json
+import tasks
 import server/scenarios { kill, Reply, start, TestClient }
 import ./meter { Along, Position }
 import ./svg/samples { file_with }
 import ./workshop {
   accepted_job, enroll, finished, log_in, new_machine, quoted_job, red_layer, run, svg_job,
-  with_server,
+  three_layers, with_server,
 }
-
-// Its layers cost 20,988, 3,341 and 10,011 ms, which makes 34,340.
-const three_layers = """
-  \{"name":"bracket","material":"plywood","layers":[
-    \{"speed":15,"power":50,"passes":3,"segments":[\{"type":"line","from":[0,0],"to":[100,0]}]},
-    \{"speed":15,"power":50,"passes":1,"segments":[\{"type":"line","from":[100,0],"to":[100,50]}]},
-    \{"speed":15,"power":80,"passes":1,"segments":[\{"type":"line","from":[100,50],"to":[0,50]}]}]}
-  """
 
 fn at(layer: Size, pass: Size, along_mm: Along) -> Position {
   Position { layer, pass, segment: 0, along_mm }
@@ -181,6 +174,29 @@ test "a report from skipped path is free, and doesn't send the machine back" wit
     expect refusal(job.resume_from("1")) == "422 bad_layer"
     expect cut_from(job.resume("")) == at(2, 0, 0)
     expect job.run(finished).int_at("charged_ms") == 10_494 + 10_011
+  })
+}
+
+test "of several requests to resume at once, one takes effect, and the rest change nothing"
+    with scenarios {
+  with_stopped_job(job => {
+    choices = [("1", at(1, 0, 0)), ("2", at(2, 0, 0)), ("null", midway)]
+    statuses =
+      simulate(only: [], () => tasks.map_index(3, i => job.resume_from(choices[i].0).status()))
+    expect statuses.sorted() == [200, 409, 409]
+    winner = statuses.find(200) else panic("one got 200")
+    expect cut_from(job.machine.post("{job.path}/start", "")) == choices[winner].1
+  })
+}
+
+// This runs with a crash, a power loss, a full disk or a failed sync at each write in turn.
+test "whatever fails, a skip that's acknowledged is kept, and none is half made" with scenarios {
+  with_stopped_job(job => {
+    before = job.show().body
+    reply = simulate(() => job.resume_from("1"))
+    after = job.show()
+    is_skipped = after.text_at("status") == "accepted" and cut_from(after) == at(1, 0, 0)
+    expect is_skipped or (after.body == before and reply.end is not :status(200))
   })
 }
 

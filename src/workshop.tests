@@ -75,6 +75,14 @@ pub fn strip(power: Int) -> Text {
 pub const quick_strip =
   strip(50).replace(`"speed":10`, `"speed":15`).replace(`"passes":2`, `"passes":1`)
 
+// Its layers cost 20,988, 3,341 and 10,011 ms, which makes 34,340.
+pub const three_layers = """
+  \{"name":"bracket","material":"plywood","layers":[
+    \{"speed":15,"power":50,"passes":3,"segments":[\{"type":"line","from":[0,0],"to":[100,0]}]},
+    \{"speed":15,"power":50,"passes":1,"segments":[\{"type":"line","from":[100,0],"to":[100,50]}]},
+    \{"speed":15,"power":80,"passes":1,"segments":[\{"type":"line","from":[100,50],"to":[0,50]}]}]}
+  """
+
 // A request for a job from an SVG file. `layers` is the JSON between the list's brackets.
 pub fn svg_job(svg: Str, layers: Str = red_layer) -> Text {
   `{"name":"drawn","material":"plywood","svg":` + json.quote(svg) + `,"layers":[` + layers + "]}"

@@ -39,17 +39,17 @@ pub fn call(client: web.Client, method: Str, path: Url, body: Str, status: Int) 
   json.parse(response.body)
 }
 
-// Each segment is half of a circle, and begins where the one before it ended.
-pub fn large_job(segment_count: Int) -> Text {
+// Each layer has `segment_count` halves of a circle, and each begins where the one before it ended.
+pub fn large_job(segment_count: Int, layer_count: Int = 1) -> Text {
   halves = List.filled_by(segment_count, i => {
     `{"type":"arc","center":[123.456789,123.456789],"radius":0.1,"start_angle":`
       + "{i % 2 * 180}"
       + `,"sweep":180}`
   })
 
-  `{"name":"large","material":"plywood","layers":[{"speed":50,"power":80,"passes":100,"segments":[`
-    + halves.join(",")
-    + "]}]}"
+  layer = `{"speed":50,"power":80,"passes":100,"segments":[` + halves.join(",") + "]}"
+  layers = List.filled(layer_count, layer)
+  `{"name":"large","material":"plywood","layers":[` + layers.join(",") + "]}"
 }
 
 // A request for a job from a file whose shapes are red, unless they say otherwise.

@@ -1,6 +1,26 @@
 // Takes the largest job that the limits allow through the built server, with a kill on the way.
 import exec
+import web
 import ./built { call, large_job, set_up, start }
+
+// The job has 100 layers that are alike, and cuts only the first and the last.
+fn skip_to_last_layer(sam: web.Client, machine: web.Client) {
+  id = copy call(sam, "POST", "/jobs", large_job(500, layer_count: 100), 201).at("id").text()
+  _ = call(sam, "POST", "/jobs/{id}/accept", "", 200)
+  _ = call(machine, "POST", "/jobs/{id}/start", "", 200)
+  after_first = `{"outcome":"stopped","at":{"layer":1,"pass":0,"segment":0,"along_mm":0}}`
+  first_ms = call(machine, "PUT", "/jobs/{id}/runs/1", after_first, 200).at("charged_ms").int()
+
+  _ = call(sam, "POST", "/jobs/{id}/resume", `{"from_layer":100}`, 422)
+  _ = call(sam, "POST", "/jobs/{id}/resume", `{"from_layer":99}`, 200)
+  _ = call(machine, "POST", "/jobs/{id}/start", "", 200)
+  done = call(machine, "PUT", "/jobs/{id}/runs/2", `{"outcome":"finished"}`, 200)
+
+  // Only the first layer has any travel.
+  if done.at("charged_ms").int() != 2 * first_ms - done.at("quote").at("travel_ms").int() {
+    panic("the job wasn't charged for just its two layers")
+  }
+}
 
 fn main() {
   var server = start()
@@ -36,5 +56,6 @@ fn main() {
     panic("the runs don't add up to the quote")
   }
 
+  skip_to_last_layer(sam, machine)
   if exec.stop(server, :term, 10s) is not :exited(0) { panic("the server didn't stop cleanly") }
 }
