@@ -222,6 +222,11 @@ pub fn Job.end_run(edit self, job_meter: Meter, report: Report, reporter: Report
         == job_meter.cost_of_path(@reached) - job_meter.cost_of_path(old @reached)
   }
 
+  // Whatever is reported, the member pays nothing for a layer that they have left behind.
+  claim if succeeds {
+    @runs[@runs.size - 1].charge_ms <= job_meter.cost_from_layer(old @reached.layer)
+  }
+
   // The run is recorded as it was reported, and only a finished job stops holding time.
   claim if succeeds {
     @runs.last() is some(run)
@@ -242,6 +247,12 @@ pub fn Job.end_run(edit self, job_meter: Meter, report: Report, reporter: Report
   reached = max(@reached, at)
   proof meter.cost_only_grows(job_meter, @reached, reached)
   proof meter.cost_only_grows(job_meter, at, job_meter.end())
+  proof meter.cost_only_grows(
+    job_meter,
+    Position { ..meter.beginning, layer: @reached.layer },
+    @reached,
+  )
+  proof meter.skipped_layers_are_free(job_meter, @reached.layer)
   charge_ms = job_meter.cost_to(reached) - job_meter.cost_to(@reached)
   @runs.push(Run { report, ended_at: now, charge_ms, reported_by: reporter })
   @reached = reached

@@ -14,6 +14,7 @@ import ./job { bad_layer, Job, Plan }
 import ./job_view { JobPage, JobView, view_of }
 import ./machine_keys { open_to_machine }
 import ./materials { MaterialName }
+import ./meter { cost_only_grows }
 import ./paging { Wanted }
 import ./pricing { NoLength, Settings }
 import ./svg_jobs
@@ -147,7 +148,10 @@ fn resume(
     entry.job.resume()
     if from_layer is some(number) {
       layer = number.int() else fail bad_layer()
-      entry.job.skip_to(layer, access.meter(state, viewer, id).layer_count)
+      job_meter = access.meter(state, viewer, id)
+      spec stopped_at = entry.job.reached
+      entry.job.skip_to(layer, job_meter.layer_count)
+      proof cost_only_grows(job_meter, stopped_at, entry.job.reached)
     }
 
     state.save(entry)

@@ -162,3 +162,24 @@ pub proof fn cost_only_grows(meter: Meter, earlier: Position, later: Position) {
 
   claim 0 <= meter.cost_of_path(earlier) <= meter.cost_of_path(later)
 }
+
+// What was quoted for this layer and the ones after it.
+pub spec fn Meter.cost_from_layer(self, layer: Int) -> Int {
+  @steps.sum(step => if step.layer >= layer { step.whole_cost() } else { 0 })
+}
+
+spec fn Step.whole_cost(self) -> Int { @passes * (@cutting + @wear) + @travel_for(@passes) }
+
+// Cutting from the start of a layer to the end costs all of those layers, and none of the others.
+pub proof fn skipped_layers_are_free(meter: Meter, layer: Size) {
+  spec start = Position { ..beginning, layer }
+  claim meter.cost_of_path(meter.end()) - meter.cost_of_path(start) == meter.cost_from_layer(layer)
+
+  prove every step in meter.steps {
+    step.cost_of_passes(step.passes, meter.end()) - step.cost_of_passes(step.passes, start)
+      == if step.layer >= layer { step.whole_cost() } else { 0 }
+  } by {
+    passes_add_up(step, step.passes, meter.end())
+    passes_add_up(step, step.passes, start)
+  }
+}
