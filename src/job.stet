@@ -245,6 +245,8 @@ pub fn Job.end_run(edit self, job_meter: Meter, report: Report, reporter: Report
 
   // A machine may back up before it resumes, and stop again short of where it had been.
   reached = max(@reached, at)
+
+  // The charge is at least nothing, and at most what was quoted from the run's first layer on.
   proof meter.cost_only_grows(job_meter, @reached, reached)
   proof meter.cost_only_grows(job_meter, at, job_meter.end())
   proof meter.cost_only_grows(

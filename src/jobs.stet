@@ -151,6 +151,8 @@ fn resume(
       job_meter = access.meter(state, viewer, id)
       spec stopped_at = entry.job.reached
       entry.job.skip_to(layer, job_meter.layer_count)
+
+      // The job's charges are still within the cost of the path that's behind it.
       proof cost_only_grows(job_meter, stopped_at, entry.job.reached)
     }
 

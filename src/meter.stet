@@ -180,6 +180,5 @@ pub proof fn skipped_layers_are_free(meter: Meter, layer: Size) {
       == if step.layer >= layer { step.whole_cost() } else { 0 }
   } by {
     passes_add_up(step, step.passes, meter.end())
-    passes_add_up(step, step.passes, start)
   }
 }
