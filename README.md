@@ -50,6 +50,29 @@ old account keeps its charges, so allow for this month's when you set the new al
     api $laser PUT /jobs/$job/runs/2 '{"outcome":"finished"}'
     api $ann GET /allowance
 
+## Going on from a later layer
+
+    # Ann's engraving is dark enough in the second of its three passes, so she stops the machine.
+    job=$(api $ann POST /jobs '{"name":"sign","material":"plywood-3mm","layers":[
+      {"speed":15,"power":50,"passes":3,"segments":[{"type":"line","from":[0,0],"to":[100,0]}]},
+      {"speed":15,"power":80,"passes":1,"segments":[{"type":"line","from":[100,0],"to":[100,50]}]}]}' | field id)
+    api $ann POST /jobs/$job/accept
+    api $laser POST /jobs/$job/start
+    api $laser PUT /jobs/$job/runs/1 '{"outcome":"stopped","at":{"layer":0,"pass":1,"segment":0,"along_mm":50}}'
+
+    # She goes on with the next layer, and the machine cuts from its start to the end of the job.
+    api $ann POST /jobs/$job/resume '{"from_layer":1}'
+    api $laser POST /jobs/$job/start
+    api $laser PUT /jobs/$job/runs/2 '{"outcome":"finished"}'
+
+Layers count from 0, as `GET /jobs/:id/layers` lists them, so an SVG file's skipped colors don't count.
+`from_layer` has to be one of the job's layers, and later than the one in its `cut_from`. Any other whole
+number gets 422 `bad_layer`, unless the job couldn't have resumed anyway, and anything else gets 400.
+With no body, `{}` or a null, the job resumes where it stopped.
+
+A job may skip ahead each time that it stops, and **can't go back.** Skipped path isn't charged. The
+quote stays as it is, and the rest of it is held until the job is finished or canceled.
+
 ## A job from an SVG file
 
     # Ann cuts the red outline, and leaves out the blue guide.
@@ -109,7 +132,7 @@ of jobs and members take `?limit=` and `?from=`, which is the previous page's `n
 | `GET /jobs` | member | Their own jobs, newest first |
 | `GET /jobs/:id`, `/jobs/:id/layers` | its member, steward, machine | A job with its runs, and its drawing |
 | `POST /jobs/:id/accept` | its member | Holds the quote's time, and queues the job, unless the quote's time is up |
-| `POST /jobs/:id/resume` | its member | Queues a stopped job again |
+| `POST /jobs/:id/resume` | its member | Queues a stopped job again, from where it stopped or from the start of `from_layer` |
 | `POST /jobs/:id/cancel` | its member, steward | Frees what's held, unless the job is running |
 | `GET /queue` | machine, steward | The accepted and running jobs |
 | `POST /jobs/:id/start` | machine | Begins run `current_run`, which cuts from `cut_from` |
@@ -139,9 +162,12 @@ Proved for every route and every input:
 - A new job's power is the highest in the drawing that's saved with it, and its quote is the cost of
   that drawing's whole path. The path has each segment once, in order, with its layer, its passes and
   its length to the micron.
-- A run is charged the cost of the path between the furthest point that was reached before it and
-  the furthest point after it, at the prices that were saved with the quote. That point never goes
-  back, so no path is charged twice. Path that isn't cut adds nothing to the cost.
+- A job's place is the furthest point that it has reached or skipped to, and never goes back. A run is
+  charged the cost of the path between that place before it and after it, at the prices that were saved
+  with the quote. So no path is charged twice, and skipped path isn't charged at all. Path that isn't
+  cut adds nothing to the cost.
+- Apart from a run's end, a job's place moves only as its member resumes it from a stop, and only to
+  the start of one of its later layers. That the machine is told this place is only tested.
 - A job is started only once it's accepted, and charged only as it stops running. Its run ends on a
   report that it finished, or of a stop or a fault at a point of its drawing, and on no other. An ended
   run never changes, except to be forgiven.
@@ -196,5 +222,6 @@ Only tested:
 - That the routes accept what they should, pass on what was sent, and reply with the right amounts,
   drawing and place to resume. They're compared with a plain model of two members, whose allowances,
   limits and settings change.
+- That a refused request to resume leaves the job exactly as it was.
 - That no list, total or other reply tells a member about another's jobs.
 - Requests that race, recovery from crashes and disk faults, the largest job, and running out of memory.
