@@ -159,41 +159,42 @@ cutting time, which rises evenly from none at `wear_above_power` (60) to `wear_p
 
 Proved for every route and every input:
 - A job's runs never add up to more than its quote, and no route changes a quote or its drawing.
-- A new job's power is the highest in the drawing that's saved with it, and its quote is the cost of
-  that drawing's whole path. The path has each segment once, in order, with its layer, its passes and
-  its length to the micron.
-- A job's place is the furthest point that it has reached or skipped to, and never goes back. A run is
-  charged the cost of the path between that place before it and after it, at the prices that were saved
-  with the quote. So no path is charged twice, and skipped path isn't charged at all. Path that isn't
-  cut adds nothing to the cost.
-- Apart from a run's end, a job's place moves only as its member resumes it from a stop, and only to
-  the start of one of its later layers. That the machine is told this place is only tested.
-- A job is started only once it's accepted, and charged only as it stops running. Its run ends on a
-  report that it finished, or of a stop or a fault at a point of its drawing, and on no other. An ended
-  run never changes, except to be forgiven.
-- A new run is saved with who reported it, the machine or that steward, and that never changes.
-- A quote is dated when it's made. It's accepted only in the 168 hours after that, and expires only
-  once they're over. A job that has been accepted never expires.
+- A quote is the cost of its whole drawing, with each segment counted once in each pass.
+- A job's place, where its next run begins, is the furthest point that it has reached or skipped to. It
+  never goes back.
+- A run is charged only for the path from the job's place to where the run ended, at the prices that were
+  saved with the quote. So no path is charged twice, and skipped path isn't charged at all. After a skip,
+  the travel to the new layer is still charged as quoted, wherever the head really is.
+- A job skips only as its member resumes it from a stop, and only to the start of one of its later
+  layers. That it's the layer they asked for, and that the machine is told so, are only tested.
+- A job is started only once it's accepted, and charged only when a run ends. A run ends only on a report
+  that it finished, or that it stopped or had a fault at a point of its drawing.
+- A new run is saved with who reported it, the machine or that steward. An ended run never changes,
+  except to be forgiven.
+- A quote is accepted only in the 168 hours after it's made, and expires only once they're over. A job
+  that has been accepted never expires.
 - Expiring or canceling a job leaves its runs and their charges as they were. That includes the jobs
   that are canceled by shutting a member out.
 - No route quotes, accepts, resumes or starts a job that has a layer over its material's limit at that
   moment.
-- A job's time is held only if it fits the allowance, along with the member's stored totals of holds
-  and of this month's charges. The job then holds the rest of its quote until it's finished or
-  canceled. That those totals are right is checked, and not proved.
+- A quote is accepted only if it fits the allowance, less the member's totals of holds and of this
+  month's charges. The job then holds the rest of its quote until it's finished or canceled. That those
+  totals are right is checked, and not proved.
 - Only a job's own member accepts or resumes it, and only they or a steward cancel it. Only the machine
   starts it, and only the machine or a steward ends a run. Only a steward changes a limit, an
   allowance or a setting.
 - Only a steward forgives a run, in their own name, only if it was reported as a fault, and only once.
   That takes exactly the run's charge off the job.
-- A member's request can't read another member's stored job or drawing. Looking one up by its id, to
-  see it or to change it, is refused just as if it didn't exist.
+- A member's request can't read another member's stored job or drawing. The shared lookup by id also
+  refuses such a job just as if it didn't exist, but that every route replies that way is only tested.
 
-These rely on the library's sign-in and storage, and on the machine's reports being true. They're about
-what's saved and looked up, and stop short of reading a request and writing its reply. What's said of a
-saved job's layers and prices is proved by following it from an empty store, so it doesn't cover data
-that something else has edited. "The machine" is whoever holds a machine key, which any steward can
-make. The proofs allow any price for a segment, even nothing, so they don't show that a quote is fair.
+The proofs have these limits:
+- They're about what's saved and looked up, and not about reading a request or writing its reply. They
+  don't promise that a request succeeds: when memory is short, even a report or a cancel may be refused.
+- They take every report as true, including a steward's report of their own job. "The machine" is
+  whoever holds a machine key, which any steward can make.
+- They allow any price for a segment, even nothing, so they don't show that a quote is fair.
+- They trust the library's sign-in and storage, and assume that nothing else has edited the saved data.
 
 Checked on every change, but not proved:
 - A member's totals of holds and charges move by exactly as much as their jobs do.
@@ -223,5 +224,5 @@ Only tested:
   drawing and place to resume. They're compared with a plain model of two members, whose allowances,
   limits and settings change.
 - That a refused request to resume leaves the job exactly as it was.
-- That no list, total or other reply tells a member about another's jobs.
+- That no list, total, refusal or other reply tells a member about another's jobs.
 - Requests that race, recovery from crashes and disk faults, the largest job, and running out of memory.
