@@ -92,3 +92,25 @@ pub fn set_up() -> (web.Client, web.Client) {
 
   (sam, machine)
 }
+
+pub fn new_member(sam: web.Client, name: Str, minutes: Int) -> web.Client {
+  url = settings.url("URL") else panic("URL isn't set")
+  form = json.object().put("name", name).put("password", "a long password").finish()
+  joined = call(web.Client { site: web.site(url) }, "POST", "/join", form, 200)
+  allowance = json.object().put("monthly_minutes", minutes).finish()
+  _ = call(sam, "PUT", "/members/{joined.at("id").text()}/allowance", allowance, 200)
+  web.Client {
+    site: web.site(url),
+    auth: web.bearer_from_secret(copy joined.at("token").text(), url),
+  }
+}
+
+// Each layer's lines go from (0, 0) to (1, 0) and back.
+pub fn zigzags(line_count: Int, layer_count: Int = 1) -> Text {
+  lines = List.filled_by(line_count, i => {
+    "\{\"type\":\"line\",\"from\":[{i % 2},0],\"to\":[{1 - i % 2},0]}"
+  })
+
+  layer = `{"speed":50,"power":50,"passes":1,"segments":[` + lines.join(",") + "]}"
+  `{"name":"zigzag","material":"plywood","layers":[` + List.filled(layer_count, layer).join(",") + "]}"
+}

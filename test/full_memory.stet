@@ -1,22 +1,8 @@
 // Has members ask for quotes until there's no room for another. The jobs that were accepted before
 // then must still run, and canceling one or shutting a member out must still work.
 import exec
-import json
-import settings
 import web
-import ./built { call, large_job, polyline, send, set_up, start, svg_job }
-
-// They have no minutes, so none of their quotes could ever be accepted.
-fn new_member(sam: web.Client, name: Str) -> web.Client {
-  url = settings.url("URL") else panic("URL isn't set")
-  form = json.object().put("name", name).put("password", "a long password").finish()
-  joined = call(web.Client { site: web.site(url) }, "POST", "/join", form, 200)
-  _ = call(sam, "PUT", "/members/{joined.at("id").text()}/allowance", `{"monthly_minutes":0}`, 200)
-  web.Client {
-    site: web.site(url),
-    auth: web.bearer_from_secret(copy joined.at("token").text(), url),
-  }
-}
+import ./built { call, large_job, new_member, polyline, send, set_up, start, svg_job }
 
 fn fill_with_quotes(members: [web.Client]) {
   for segment_count in [50_000, 5000, 200, 1] {
@@ -45,8 +31,10 @@ fn main() {
   server = start([exec.EnvVar { name: "STET_MEMORY", value: "256M" }])
   (sam, machine) = set_up()
   (to_cut, to_cancel) = (accepted_job(sam), accepted_job(sam))
-  latecomer = new_member(sam, "latecomer")
-  members = List.filled_by(12, i => new_member(sam, "member{i}"))
+
+  // They have no minutes, so none of their quotes could ever be accepted.
+  latecomer = new_member(sam, "latecomer", 0)
+  members = List.filled_by(12, i => new_member(sam, "member{i}", 0))
   fill_with_quotes(members)
   _ = call(latecomer, "POST", "/jobs", large_job(1), 507)
   _ = call(latecomer, "POST", "/jobs/svg", svg_job(polyline(50_001)), 507)

@@ -1,0 +1,69 @@
+// A trial fills a server with quotes, and starts it again with the same settings. Its jobs must
+// still be cut, reported and canceled, and a member must still be shut out.
+import exec
+import io
+import json
+import unix
+import web
+import ./built { call, new_member, send, set_up, start }
+
+pub data Trial {
+  memory: Literal = "256M",
+  member_count: Int = 8,
+  job: Text,
+  signal: unix.SignalKind = :term,
+  least_taken: Int = 4,
+}
+
+data Quoted { member: Int, member_id: Text, id: Text, total_ms: Int }
+
+// The members take turns until one gets 507.
+fn fill(members: [web.Client], job: Str) -> List<Quoted> {
+  var jobs = List<Quoted>()
+  loop {
+    member = jobs.size % members.size
+    response = send(members[member], "POST", "/jobs", job)
+    if response.status == 507 { return jobs }
+    if response.status != 201 { panic("a quote got {response.status}") }
+
+    reply = json.parse(response.body)
+    jobs.push(Quoted {
+      member,
+      member_id: reply.at("member_id").text(),
+      id: reply.at("id").text(),
+      total_ms: reply.at("quote").at("total_ms").int(),
+    })
+  }
+}
+
+pub fn run_all(trials: [Trial]) {
+  for number, trial in trials {
+    Log.line("trial {number}")
+    run(trial)
+  }
+}
+
+fn run(trial: Trial) {
+  settings = [exec.EnvVar { name: "STET_MEMORY", value: "{trial.memory}" }]
+  var server = start(settings)
+  (sam, machine) = set_up()
+  members = List.filled_by(trial.member_count, i => new_member(sam, "member{i}", 100_000))
+  jobs = fill(members, trial.job)
+  if jobs.size < trial.least_taken { panic("only {jobs.size} jobs were taken") }
+  for job in jobs[..2] {
+    _ = call(members[job.member], "POST", "/jobs/{job.id}/accept", "", 200)
+  }
+
+  _ = call(machine, "POST", "/jobs/{jobs[0].id}/start", "", 200)
+
+  _ = exec.stop(server, trial.signal, 30s)
+  server = start(settings)
+  _ = call(machine, "GET", "/jobs/{jobs[1].id}/layers", "", 200)
+  done = call(machine, "PUT", "/jobs/{jobs[0].id}/runs/1", `{"outcome":"finished"}`, 200)
+  if done.at("charged_ms").int() != jobs[0].total_ms { panic("the charge isn't the quote") }
+  _ = call(members[jobs[2].member], "POST", "/jobs/{jobs[2].id}/cancel", "", 200)
+  _ = call(sam, "PUT", "/members/{jobs[3].member_id}/access", `{"shut_out":true}`, 200)
+  if exec.stop(server, :term, 30s) is not :exited(0) { panic("the server didn't stop cleanly") }
+  io.remove_tree("data")
+}
+
