@@ -3,9 +3,10 @@
 import exec
 import io
 import json
+import tasks
 import unix
 import web
-import ./built { call, new_member, send, set_up, start }
+import ./built { call, new_member, send, set_up, start, zigzags }
 
 pub data Trial {
   memory: Literal = "256M",
@@ -13,27 +14,56 @@ pub data Trial {
   job: Text,
   signal: unix.SignalKind = :term,
   least_taken: Int = 4,
+  are_sent_together: Bool = false,
 }
 
 data Quoted { member: Int, member_id: Text, id: Text, total_ms: Int }
 
+fn quoted_in(response: web.Response, member: Int) -> Quoted {
+  reply = json.parse(response.body)
+  Quoted {
+    member,
+    member_id: reply.at("member_id").text(),
+    id: reply.at("id").text(),
+    total_ms: reply.at("quote").at("total_ms").int(),
+  }
+}
+
 // The members take turns until one gets 507.
-fn fill(members: [web.Client], job: Str) -> List<Quoted> {
+fn fill_in_turn(members: [web.Client], job: Str) -> List<Quoted> {
   var jobs = List<Quoted>()
   loop {
     member = jobs.size % members.size
     response = send(members[member], "POST", "/jobs", job)
     if response.status == 507 { return jobs }
     if response.status != 201 { panic("a quote got {response.status}") }
-
-    reply = json.parse(response.body)
-    jobs.push(Quoted {
-      member,
-      member_id: reply.at("member_id").text(),
-      id: reply.at("id").text(),
-      total_ms: reply.at("quote").at("total_ms").int(),
-    })
+    jobs.push(quoted_in(response, member))
   }
+}
+
+// All of the members ask at once, so several may find room for just one. They ask again until
+// nobody gets a quote, since an overloaded server may also drop requests that it has room for.
+fn fill_together(members: [web.Client], job: Str) -> List<Quoted> {
+  var jobs = List<Quoted>()
+  loop {
+    count = jobs.size
+    responses = tasks.map(members, member => send(member, "POST", "/jobs", job))
+    for member, response in responses {
+      if response.status == 201 { jobs.push(quoted_in(response, member)) }
+    }
+
+    if jobs.size == count { return jobs + fill_in_turn(members, job) }
+  }
+}
+
+// A server that has just started may be rewriting its journal, and keeps removed rows until then.
+fn wait_for_room(member: web.Client) {
+  for _ in 0..200 {
+    if send(member, "POST", "/jobs", zigzags(1)).status == 201 { return }
+    _ = tasks.sleep(100ms)
+  }
+
+  panic("the jobs take more room than they did before the restart")
 }
 
 pub fn run_all(trials: [Trial]) {
@@ -48,7 +78,12 @@ fn run(trial: Trial) {
   var server = start(settings)
   (sam, machine) = set_up()
   members = List.filled_by(trial.member_count, i => new_member(sam, "member{i}", 100_000))
-  jobs = fill(members, trial.job)
+  jobs = if trial.are_sent_together {
+    fill_together(members, trial.job)
+  } else {
+    fill_in_turn(members, trial.job)
+  }
+
   if jobs.size < trial.least_taken { panic("only {jobs.size} jobs were taken") }
   for job in jobs[..2] {
     _ = call(members[job.member], "POST", "/jobs/{job.id}/accept", "", 200)
@@ -63,6 +98,9 @@ fn run(trial: Trial) {
   if done.at("charged_ms").int() != jobs[0].total_ms { panic("the charge isn't the quote") }
   _ = call(members[jobs[2].member], "POST", "/jobs/{jobs[2].id}/cancel", "", 200)
   _ = call(sam, "PUT", "/members/{jobs[3].member_id}/access", `{"shut_out":true}`, 200)
+
+  // The server was only just full, so that has made room.
+  if not trial.are_sent_together { wait_for_room(sam) }
   if exec.stop(server, :term, 30s) is not :exited(0) { panic("the server didn't stop cleanly") }
   io.remove_tree("data")
 }
