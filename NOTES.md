@@ -32,6 +32,8 @@ Each has the answer that the service gives today.
 16. Once I've skipped ahead, the machine is never sent back to what I skipped, even after another stop
     or a restart.
 17. If my request to resume is refused, my job stays exactly as it was.
+18. After a restart with the same settings, every job that the server had can still be cut, reported or
+    canceled, and quotes still expire.
 
 ## Other rules
 - Charges are laser time, and not money. Tube wear is charged as extra time. Nobody goes over their

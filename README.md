@@ -12,10 +12,18 @@ fits. The machine reports where each run ended, and stewards can forgive a run t
 It listens on `HOST` and `PORT` (127.0.0.1:8080), and keeps its data in `DATA` (data/). The two
 `STEWARD_` settings create the head steward on the first start.
 
-Open jobs' drawings are kept in memory, and a member who is at their limit takes about 32 MB of it. Give
-the server at least 256 MB. `STET_MEMORY` sets how much it may use. If new quotes get 507, `GET /members`
-shows whose jobs are taking the room. Shutting those members out frees it at once, and a quote that
-isn't accepted expires after 168 hours.
+Jobs and open jobs' drawings are kept in memory. Give the server at least 256 MB. `STET_MEMORY` sets how
+much it may use, and it needs no more to start again on what it has taken.
+
+**About 1 million segments of open jobs fit in 256 MB,** 2.3 million in 512 MB and 4.8 million in 1 GB, or
+a third fewer if their layers are very short. A member who is at their limit of 250,000 takes about 32 MB.
+New quotes get 507 while there's still room to cut, report and cancel the rest. `GET /members` then shows
+whose open jobs are taking the room. Shutting those members out frees it at once, and a quote that isn't
+accepted expires after 168 hours.
+
+**If the data is already too large,** as it may be once `STET_MEMORY` has been lowered, the server exits
+with "the loaded data leaves no room", or canceling gets 507. Nothing is lost. Start it with twice the
+memory, cancel jobs or shut members out until the rest fit, and then start it as before.
 
 **If a member forgets their password,** shut the account out, and have them join under a new name and
 enroll that. Stewards can't reset a password, since they could then spend that member's allowance. The
@@ -226,3 +234,5 @@ Only tested:
 - That a refused request to resume leaves the job exactly as it was.
 - That no list, total, refusal or other reply tells a member about another's jobs.
 - Requests that race, recovery from crashes and disk faults, the largest job, and running out of memory.
+- That a server which was filled with quotes starts again, and that its jobs can be fetched, reported and
+  canceled. That's tried at 256 MB with jobs of many shapes, and at 512 MB and 1 GB with one.

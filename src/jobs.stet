@@ -2,6 +2,7 @@
 import error
 import format { Flat }
 import json { Json }
+import runtime
 import server/config
 import server/http { Created, Reply, Request, Response, SignedIn }
 import server/private_rows { Private }
@@ -51,8 +52,9 @@ data Quoted is Json {
 }
 
 // New quotes leave this many bytes of memory free. Sending, charging or canceling the largest job
-// takes a few copies of its plan, which is about 6 MB.
-const working_memory = 32 << 20
+// takes a few copies of its plan, which is about 6 MB. Quotes that are sent together may all find
+// room before any is saved, and a larger server works on more of them at once.
+fn working_memory() -> Int { max(32 << 20, (runtime.read(:memory_limit) else 0) / 8) }
 
 fn submit(caller: SignedIn<Text>, request: Request, new: NewJob) -> Response {
   quote(caller, request, new)
@@ -71,7 +73,7 @@ pub fn quote(
 
   settings = database.state().settings
   priced = request.compute(() => price(settings, new.layers))
-  if not config.has_memory_for_growth(working_memory) {
+  if not config.has_memory_for_growth(working_memory()) {
     fail error.new(507, "there's no room for another drawing", code: "memory")
   }
 

@@ -112,5 +112,7 @@ pub fn zigzags(line_count: Int, layer_count: Int = 1) -> Text {
   })
 
   layer = `{"speed":50,"power":50,"passes":1,"segments":[` + lines.join(",") + "]}"
-  `{"name":"zigzag","material":"plywood","layers":[` + List.filled(layer_count, layer).join(",") + "]}"
+  `{"name":"zigzag","material":"plywood","layers":[`
+    + List.filled(layer_count, layer).join(",")
+    + "]}"
 }

@@ -104,4 +104,3 @@ fn run(trial: Trial) {
   if exec.stop(server, :term, 30s) is not :exited(0) { panic("the server didn't stop cleanly") }
   io.remove_tree("data")
 }
-
