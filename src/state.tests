@@ -409,12 +409,25 @@ test "a member has at most 200 open jobs" {
   )
 }
 
-test "a member has at most 100,000 jobs" {
+// A closed job is kept for good, and no steward can free its memory. 20 quotes a week for five
+// years are 5,220.
+test "a member has at most 10,000 jobs, however they ended" {
   var before = with_quotes()
-  before.force("a", job => job.cancel())
-  canceled = before.jobs.get("a") else panic("the test made that job")
-  for i in 0..99_997 { before.jobs.put("{i}", canceled) }
+  match each(Status.all.filter(status => not status.is_open)) {
+    :canceled => before.force("a", job => job.cancel())
+    :expired => before.expire("a")
+    :finished => before = with_a_ended(:finished)
+    else => panic("there's another way for a job to end")
+  }
+
+  closed = before.jobs.get("a") else panic("the test made that job")
+  for i in 0..9997 { before.jobs.put("{i}", closed) }
   expect is_allowed(before, "ann", state => state.submit("c", "ann", 9))
   before.submit("c", "ann", 9)
   expect not is_allowed(before, "ann", state => state.submit("d", "ann", 9))
+
+  // A member who had more before this limit can still use them, and nobody else is held up.
+  before.submit("d", "ann", 9)
+  expect is_allowed(before, "ann", state => state.force("d", job => job.cancel()))
+  expect is_allowed(before, "bo", state => state.submit("e", "bo", 9))
 }

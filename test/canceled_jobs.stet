@@ -26,5 +26,12 @@ fn main() {
   _ = exec.stop(server, :term, 30s)
   server = start(settings)
   _ = call(ann, "POST", "/jobs", zigzags(3), 201)
+
+  // What they have left behind is small, so two members still have room for all that they may have.
+  largest = zigzags(49_998)
+  for member in [ann, sam] {
+    for _ in 0..5 { _ = call(member, "POST", "/jobs", largest, 201) }
+  }
+
   if exec.stop(server, :term, 30s) is not :exited(0) { panic("the server didn't stop cleanly") }
 }
