@@ -94,7 +94,8 @@ Each has the answer that the service gives today.
 - Accounts can't be deleted, since their charges are the workshop's records.
 - A job may have 100 layers, 100 passes in a layer and 50,000 segments, in 8 MiB of JSON. Coordinates
   and radii go up to 10 m, and speeds from 0.1 to 10,000 mm/s. The bed's size isn't checked.
-- A member may have 200 open jobs with 250,000 segments between them, and 100,000 jobs in all.
+- A member may have 200 open jobs with 250,000 segments between them, and 10,000 jobs in all. One
+  who already had more keeps them, and gets no new quote.
 - When the server's memory is nearly full, new quotes get 507, so that the jobs that it has can still
   be cut or canceled. Quotes still expire then, and an account can still be shut out.
 

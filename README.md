@@ -21,9 +21,14 @@ New quotes get 507 while there's still room to cut, report and cancel the rest. 
 whose open jobs are taking the room. Shutting those members out frees it at once, and a quote that isn't
 accepted expires after 168 hours.
 
+**A member may have 10,000 jobs in all,** counting those that are finished, canceled or expired. That's 20
+a week for over nine years. Further quotes get 409, and they then need a new account. These jobs are kept
+for good, and 10,000 take about 6 MB, or up to 30 MB for a day if each request had an `idempotency-key`.
+
 **If the data is already too large,** as it may be once `STET_MEMORY` has been lowered, the server exits
 with "the loaded data leaves no room", or canceling gets 507. Nothing is lost. Start it with twice the
-memory, cancel jobs or shut members out until the rest fit, and then start it as before.
+memory, cancel jobs or shut members out until the rest fit, and then start it as before. If it's
+closed jobs that don't fit, keep the larger setting.
 
 **If a member forgets their password,** shut the account out, and have them join under a new name and
 enroll that. Stewards can't reset a password, since they could then spend that member's allowance. The
@@ -236,3 +241,4 @@ Only tested:
 - Requests that race, recovery from crashes and disk faults, the largest job, and running out of memory.
 - That a server which was filled with quotes starts again, and that its jobs can be fetched, reported and
   canceled. That's tried at 256 MB with jobs of many shapes, and at 512 MB and 1 GB with one.
+- That four members who quote and cancel as often as they may leave room for others' quotes at 256 MB.

@@ -255,9 +255,10 @@ pub State is saved_state.Stored {
       message: "You have too many open jobs. Cancel some first.",
     )
 
+    // Closed jobs are kept for good, so this bounds the memory that no steward can free.
     tx.guard_rule(
-      "a member has at most 100,000 jobs",
-      jobs.count_by(it => it.member, tx.user_id) <= 100_000 or not is_adding,
+      "a member has at most 10,000 jobs",
+      jobs.count_by(it => it.member, tx.user_id) <= 10_000 or not is_adding,
       message: "You have too many jobs.",
     )
 
