@@ -207,3 +207,43 @@ test "a file's own text is never saved, logged or followed" with scenarios {
     expect since.places_reached("unsaved").is_empty() and since.outgoing_calls("GET").is_empty()
   })
 }
+
+// The size of a red line of 9 mm and a styled square of 20 mm, or the refusal. Blue is skipped.
+fn styled_size(member: TestClient, css: Str, attributes: Str) -> Text {
+  content =
+    "<style>{css}</style><line stroke='red' x2='9'/><rect width='20' height='20' {attributes}/>"
+  reply = upload(member, content, red_layer + `,{"color":"blue","skip":true}`)
+  if reply.status() == 201 { reply.json_at("size_mm") } else { refusal_in(reply) }
+}
+
+test "an odd style is cut as CSS says, or else is refused" with scenarios {
+  with_ann(ann => {
+    (hidden, blue) = (`class="a" stroke="red"`, `class="a" stroke="blue"`)
+    for (css, attributes, size) in [
+      (`@font-face{font-family:x;src:url(Ann's.ttf)} .a{display:none}`, hidden, "[9,0]"),
+      (`@font-face{src:url(data:a;base64,AA/*AA)} .a{display:none}`, hidden, "[9,0]"),
+      (`.b{fill:url(a[1.png)}.a{stroke:red}`, blue, "[20,20]"),
+      ("", `stroke="blue" style="fill:url(ann's.svg#p);stroke:red"`, "[20,20]"),
+      ("", `stroke="blue" style="fill:url(a/*b);stroke:red"`, "[20,20]"),
+      ("", `stroke="blue" style="str\oke:red"`, "[20,20]"),
+      ("", `stroke="red" style="-webkit-display:none"`, "[20,20]"),
+      ("", `stroke="blue" style="-webkit-stroke:red"`, "[9,0]"),
+      (`.a/**/b{stroke:red}`, `class="ab" stroke="blue"`, "[9,0]"),
+      (`.a{stroke:blue;stroke:rgb(255,0%,0)}`, `class="a"`, "[9,0]"),
+    ] {
+      got = styled_size(ann, css, attributes)
+      expect got == size or got == "422 unsupported"
+    }
+  })
+}
+
+test "ordinary comments, fonts and editors' properties are taken" with scenarios {
+  with_ann(ann => {
+    quoted = `/* fonts */ @font-face{font-family:x;src:url("Ann's.ttf")} .a{display:none}`
+    expect styled_size(ann, quoted, `class="a" stroke="red"`) == "[9,0]"
+    embedded = `@font-face{font-family:x;src:url(data:font/woff;base64,AA/+AA==)} .a{stroke:red}`
+    expect styled_size(ann, embedded, `class="a" stroke="blue"`) == "[20,20]"
+    style = "fill:url(#p);font-family:'DejaVu Sans';stroke:red;-inkscape-stroke:hairline"
+    expect styled_size(ann, "", "stroke='blue' style=\"{style}\"") == "[20,20]"
+  })
+}
