@@ -115,6 +115,8 @@ Each has the answer that the service gives today.
 - A shape whose transform flattens it, as `scale(1,0)` does, is hidden, as SVG says.
 - A link (`a`) is a group. An ellipse that's circular once transformed is an arc.
 - A style rule with another kind of selector is ignored if it sets nothing that could change a cut.
+- A `-webkit-` property counts only where browsers know it: for clipping, masks, filters and transforms.
+  A stroke such as `rgb(255,0%,0)`, which isn't valid CSS, is unsupported.
 - A `use` that `visibility` hides is still refused if anything in the file is set to `visible`, since
   it might show that.
 - A file whose root has no namespace is read as SVG, and the prefixes `inkscape` and `sodipodi` needn't

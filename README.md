@@ -128,6 +128,12 @@ as `currentColor` or `transparent`; selectors other than a single class; `@media
 style sheets; a transform or a shape's geometry in CSS; and a transform on the root. Convert text and
 clones to paths in your editor.
 
+**A file is unsupported if its CSS has any of these,** in a `<style>` or a `style`, even for a shape that
+would be skipped:
+- an unquoted `url()` with a quote, a bracket, a backslash or `/*` in it. Put the address in quotes
+- a backslash outside quotes, a quote that isn't closed on its line, or a closing bracket that doesn't match
+- a rule inside another, or the property `all`
+
 ## The API
 
 Lengths are in mm, speeds in mm/s and power in percent. Angles are in degrees, counterclockwise from
@@ -220,9 +226,10 @@ Only tested:
   worked out by hand, and with a walk along generated drawings. No stretch of a generated path is
   crossed faster than the head can move.
 - Converting an SVG file: that what's visible is cut once, where it was drawn, and nothing else is.
-  Generated curves under generated transforms are compared with their own formulas. Colors, hiding and
-  refusals are compared with cases written by hand, and no file from a real editor has been tried. The
-  proofs above begin at the converted drawing, which is priced by the same code as `POST /jobs`.
+  Generated curves under generated transforms are compared with their own formulas, and generated
+  styles with what their declarations mean. Other colors, hiding and refusals are compared with cases
+  written by hand, and no test has a file from a real editor. The proofs above begin at the converted
+  drawing, which is priced by the same code as `POST /jobs`.
 - That the largest and most awkward files are answered within 10 seconds on a server of 256 MB, and that
   a file's text isn't saved or logged. The compiler checks that converting one can't open or fetch
   anything.

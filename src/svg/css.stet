@@ -1,7 +1,7 @@
 // Works out what an element's attributes, classes and `style` declare about how it's cut.
-import html/css_syntax { cut_outside, strip_comments }
+import html/css_syntax { cut_outside }
 import ./color { Color }
-import ./numbers { parse_numbers }
+import ./css_text { OddCss, simplify }
 import ./refusal { excerpt, too_complex, unsupported }
 import ./xml { Element }
 
@@ -52,7 +52,7 @@ fn Style.declare(edit self, name: Str, text: Str, rank: Rank) {
   @add(Declaration { property, value, rank })
 }
 
-// Reads a list such as "stroke: red; fill: none".
+// Reads a list such as "stroke: red; fill: none", which has been simplified.
 fn Style.read(edit self, list: Str, order: Int) {
   var rest: Str? = list
   while rest is some(remaining) {
@@ -65,17 +65,25 @@ fn Style.read(edit self, list: Str, order: Int) {
     text = (if is_important { before } else { after else "" }).trim()
     rank = (is_important, order)
 
-    if name.has('\\') or cut_outside(declaration, "\{").1 is not none {
-      @add(Declaration {
-        property: :other,
-        value: :unsupported("a CSS escape or nested rule"),
-        rank,
-      })
-    } else if name == "marker" {
+    // These two could recolor a shape that seems to be skipped, or show one that seems hidden.
+    if declaration.has('{') { fail OddCss { what: "A nested rule" } }
+    if name == "all" { fail OddCss { what: "The property all" } }
+
+    if name == "marker" {
       for end in ["start", "mid", "end"] { @declare("marker-{end}", text, rank) }
     } else {
-      @declare(name.trim_prefix("-webkit-"), text, rank)
+      @declare(standard_name(name), text, rank)
     }
+  }
+}
+
+// Browsers know only a few properties by a second name, and ignore any other that has this prefix.
+fn standard_name(name: Str) -> Str {
+  match name.trim_prefix("-webkit-") {
+    "clip-path" | "mask" | "mask-image" | "filter" | "transform" | "transform-origin" => {
+      name.trim_prefix("-webkit-")
+    }
+    else => name
   }
 }
 
@@ -134,7 +142,7 @@ fn property_named(name: Str) -> Property? {
     "transform" | "transform-origin" | "transform-box" => :transform_option
     "d" | "x" | "y" | "width" | "height" | "cx" | "cy" | "r" | "rx" | "ry" => :other
     "translate" | "rotate" | "scale" | "zoom" | "offset" | "offset-path" => :other
-    "all" | "clip" | "mask-image" | "vector-effect" => :other
+    "clip" | "mask-image" | "vector-effect" => :other
     else => none
   }
 }
@@ -154,7 +162,7 @@ table does_nothing(name: Str, text: Str) -> Bool {
 
 fn stroke_value(text: Str) -> Value {
   if text == "initial" { return :color(:no_stroke) }
-  if color.parse(text) is some(known) { return :color(known) }
+  if color.parse(text) is some(known) and not mixes_units(text) { return :color(known) }
   :unsupported(
     if text.starts_with("url(") {
       "a gradient or pattern stroke"
@@ -164,13 +172,24 @@ fn stroke_value(text: Str) -> Value {
   )
 }
 
+// CSS ignores a color such as rgb(255, 0%, 0), and uses the one that it would have replaced.
+fn mixes_units(spelling: Str) -> Bool {
+  channels = spelling.split(',').list().first_items(3)
+  channels.any(it => it.has('%')) and not channels.all(it => it.has('%'))
+}
+
 fn is_box_type(display: Str) -> Bool {
-  display.trim_prefix("inline-") is "inline" | "block" | "flex" | "grid" | "table" | "list-item"
+  display is "inline" | "list-item"
+    or display.trim_prefix("inline-") is "block" | "flex" | "grid" | "table"
 }
 
 fn has_only_zeros(dashes: Str) -> Bool {
-  parse_numbers(dashes.replace("px", ""), 100)?.all(length => length == 0.0) == true
+  dashes.split(',').all(part => {
+    not part.is_blank() and part.words().all(word => is_zero(word.trim_suffix("px")))
+  })
 }
+
+fn is_zero(number: Str) -> Bool { number.ends_with("0") and number.trim_chars("0") is "" | "." }
 
 // This bounds a sheet's memory. A rule's declarations count once for each of its classes.
 const max_declarations = 100_000
@@ -181,11 +200,14 @@ pub type Sheet { classes: Map<Text, Style> = Map(), declaration_count: Int = 0 }
 pub fn Sheet.new() -> Sheet { Sheet {} }
 
 pub fn Sheet.read(edit self, css: Str) {
-  text = strip_comments(css)
+  @read_rules(simplify(css)) catch OddCss(odd) { fail unsupported("{odd.what} in a style sheet") }
+}
+
+fn Sheet.read_rules(edit self, text: Str) {
   var rest = text.trim()
   while not rest.is_empty() {
-    if rest.starts_with("@charset") {
-      rest = (cut_outside(rest, ";").1 else "").trim_start()
+    if (rest.strip_prefix(`@charset "";`) else rest.strip_prefix("@charset '';")) is some(rules) {
+      rest = rules.trim_start()
       continue
     }
 
@@ -238,7 +260,9 @@ pub fn Sheet.style_of(self, element: Element) -> Style {
   }
 
   if element.attributes.get("style") is some(list) {
-    style.read(strip_comments(list), Int.max_value())
+    style.read(simplify(list), Int.max_value()) catch OddCss(odd) {
+      fail unsupported("{odd.what} in the style of {element.label()}")
+    }
   }
 
   style

@@ -53,8 +53,32 @@ test inline {
   "-webkit-clip-path:circle();mask:none"   => "clip-path? mask=plain"
   "transform:scale(2);rotate:none"         => "a transform in CSS?"
   "r:5px"                                  => "r?"
-  `\73troke:red`                           => "a CSS escape or nested rule?"
+  "stroke:rgb(100%,0%,0%,1)"               => "#ff0000"
   "vector-effect:non-scaling-stroke;-inkscape-stroke:hairline" => ""
+}
+
+fn refusal_of(css: Str, attributes: Str) -> Text {
+  _ = declared(css, attributes) catch e { return e.message }
+  panic("the style wasn't refused")
+}
+
+test "a style that can't be followed is refused, wherever it is" {
+  (list, what) = each(
+    (`\73troke:red`, "A backslash outside quotes"),
+    (`fill:url(a"b)`, "A quote, bracket, backslash or /* in an unquoted url()"),
+    (`font-family:a"b`, "A quote that isn't closed on its line"),
+    ("fill:a)", "An unmatched )"),
+    (`.b{stroke:red}`, "A nested rule"),
+    ("ALL:inherit", "The property all"),
+  )
+
+  expect refusal_of(".unused\{{list}}", "") == "{what} in a style sheet isn't supported."
+  expect refusal_of("", "id='a' style='{list}'")
+    == "{what} in the style of g \"a\" isn't supported."
+}
+
+test "a broken @charset doesn't take the next rules with it" {
+  expect refusal_of(`@charset "a" .b{} .a{stroke:red}`, "").starts_with("The style rule @charset")
 }
 
 test "a sheet's size is limited" {
