@@ -247,3 +247,19 @@ test "ordinary comments, fonts and editors' properties are taken" with scenarios
     expect styled_size(ann, "", "stroke='blue' style=\"{style}\"") == "[20,20]"
   })
 }
+
+test "text that has no characters is ignored" with scenarios {
+  with_ann(ann => {
+    cut = `<line stroke="red" x2="9"/>`
+    for empty in [
+      `<text id="text1"><tspan/></text>`,
+      `<text xml:space="preserve"> <tspan x="1" y="1"> </tspan></text>`,
+    ] {
+      quoted = upload(ann, cut + empty)
+      expect quoted.status() == 201 and quoted.json_at("size_mm") == "[9,0]"
+    }
+
+    expect refusal_in(upload(ann, cut + `<text id="text1"><tspan/><tspan>Ann</tspan></text>`))
+      == "422 unsupported"
+  })
+}
