@@ -80,6 +80,9 @@ test "a skipped shape may be off the page or in any unit, but not broken" {
 test "anything else that could be seen, or could change what's seen, is refused" {
   content = each(
     "<text stroke='gray'>a</text>",
+    "<text><tref href='#a'/></text>",
+    "<text><line x2='2'/></text>",
+    "<text visibility='hidden'><a visibility='visible'>a</a></text>",
     "<image href='http://example.com/a.png'/>",
     "<use href='#a'/>",
     "<svg/>",
@@ -100,6 +103,38 @@ test "anything else that could be seen, or could change what's seen, is refused"
   expect outcome(with_line(content)) == "unsupported"
 }
 
+type TextTag = tspan | textPath | a
+type Visibility = inherit | hidden | visible
+
+table Characters | xml: Str        | is_ink: Bool {
+  nothing        | "<!-- a -->"    | false
+  spaces         | " \t\r\n&#160;" | false
+  letter         | " a "           | true
+  reference      | "&#97;"         | true
+  section        | "<![CDATA[a]]>" | true
+}
+
+// An element's characters come before and after the next one, which is inside it.
+data TextPart { tag: TextTag, visibility: Visibility, before: Characters, after: Characters }
+type TextParts = List<TextPart> where 1 <= it.size <= 3
+
+test "text is ignored if it's blank, and refused if any character shows" (parts: TextParts) {
+  var opening = "", closing = "", is_visible = true, has_ink = false, shows_ink = false
+  for i, part in parts {
+    tag = if i == 0 { "text" } else { part.tag.name }
+    opening.add("<{tag} visibility='{part.visibility}'>{part.before.xml}")
+    closing = "{part.after.xml}</{tag}>{closing}"
+    if part.visibility is not :inherit { is_visible = part.visibility is :visible }
+    if part.before.is_ink or part.after.is_ink {
+      has_ink = true
+      shows_ink = shows_ink or is_visible
+    }
+  }
+
+  got = outcome(with_line("{opening}{closing}<line x2='2'/>"))
+  if shows_ink { expect got == "unsupported" } else if not has_ink { expect got == "1 2" }
+}
+
 test "a shape isn't cut where rounding may have moved it" {
   content = each(
     "<line x1='1e15' x2='1000000000000010.07' transform='translate(-1e15)'/>",
@@ -112,10 +147,10 @@ test "a shape isn't cut where rounding may have moved it" {
 }
 
 test message_for {
-  "<text id='label'/>"                                  => `The text "label" isn't supported.`
-  "<g id='a' mask='url(#m)'><rect id='b'/></g>"         => `The rect "b" can't be cut: mask on g "a" isn't supported.`
-  "<g clip-path='url(#c)'><rect stroke='url(#s)'/></g>" => "The rect can't be cut: a gradient or pattern stroke on rect isn't supported."
-  "<line id='a' x2='201'/>"                             => `The line "a" goes more than 0.1 mm off the page.`
+  "<text id='label'>a</text>"                                       => `The text "label" isn't supported.`
+  "<g id='a' mask='url(#m)'><rect id='b'/></g>"                     => `The rect "b" can't be cut: mask on g "a" isn't supported.`
+  "<g clip-path='url(#c)'><rect stroke='url(#s)'/></g>"             => "The rect can't be cut: a gradient or pattern stroke on rect isn't supported."
+  "<line id='a' x2='201'/>"                                         => `The line "a" goes more than 0.1 mm off the page.`
   "<rect stroke='lime'/><rect stroke='none'/><rect stroke='#0f0'/>" => "These colors need a layer, or to be skipped: #00ff00, none."
 }
 
