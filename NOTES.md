@@ -110,6 +110,8 @@ Each has the answer that the service gives today.
 - A shape's lengths may be in the page's units or in percent. Units such as `em` are unsupported.
 - Only shapes can be skipped, so visible text, an image, a `use` or a nested `svg` is refused whatever
   its color. Hiding it works.
+- Text is empty if it has only white space, including no-break and zero-width spaces, in its `tspan`,
+  `textPath` and `a` elements. One that has a `tref` or a shape in it is refused, and so is any `flowRoot`.
 - A long run of pieces that are each too short is cut, and not dropped. Once such a run has gone
   0.005 mm, it's cut as one line.
 - A shape whose transform flattens it, as `scale(1,0)` does, is hidden, as SVG says.

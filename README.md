@@ -126,7 +126,7 @@ Text, images, `use` (clones), a nested `svg`, `switch`, clipping, masks, filters
 scripts and animation are unsupported. So are gradient strokes and other ways of writing a color, such
 as `currentColor` or `transparent`; selectors other than a single class; `@media`, `@import` and linked
 style sheets; a transform or a shape's geometry in CSS; and a transform on the root. Convert text and
-clones to paths in your editor.
+clones to paths in your editor. A `<text>` that has nothing but white space is ignored.
 
 **A file is unsupported if its CSS has any of these,** in a `<style>` or a `style`, even for a shape that
 would be skipped:

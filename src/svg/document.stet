@@ -42,7 +42,16 @@ type Walk {
 }
 
 // What an element passes on to those inside it.
-type Context { look: Look, to_machine: Transform }
+type Context {
+  look: Look,
+  to_machine: Transform,
+  text: Text? = none,  // the label of the text that it's part of
+}
+
+// Visible text is refused, but only once something is found in it.
+fn Context.visible_text(self) -> read Text? {
+  if @look.is_visible { @text } else { none }
+}
 
 fn Walk.visit_all(edit self, text: Str) {
   var reader = Reader(text)
@@ -54,7 +63,10 @@ fn Walk.visit_all(edit self, text: Str) {
         none => reader.skip_element()
       }
       :close => _ = contexts.pop()
-      :text(_) => {}
+      :text(characters) => {
+        label = contexts[contexts.size - 1].visible_text() else continue
+        if not characters.is_blank() { fail unsupported("The {label}") }
+      }
     }
   }
 }
@@ -62,6 +74,12 @@ fn Walk.visit_all(edit self, text: Str) {
 // Returns none if nothing inside the element matters.
 fn Walk.visit(edit self, element: Element, parent: Context, is_root: Bool) -> Context? {
   if element.namespace is not :svg or is_never_drawn(element.name) { return none }
+  is_text = element.name is "text" | "tspan" | "textPath"
+  if parent.visible_text() is some(label) {
+    if not is_text and element.name != "a" { fail unsupported("The {label}") }
+    return parent
+  }
+
   var look = try parent.look.of_child(element, @sheet.style_of(element))
   shape = Shape.from_name(element.name)
   if shape is not none and not look.is_visible { return none }
@@ -78,14 +96,14 @@ fn Walk.visit(edit self, element: Element, parent: Context, is_root: Bool) -> Co
     if not @cut(kind, element, Context { look, to_machine }) { return none }
     look.obstruct("a shape inside {element.label()}")
   } else if not is_root and element.name is not "g" | "a" {
-    if look.is_visible { fail unsupported("The {element.label()}") }
+    if look.is_visible and not is_text { fail unsupported("The {element.label()}") }
 
     // What's inside may be visible again.
     look.obstruct("the {element.label()}")
     if element.name == "use" { @hidden_use = element.label() }
   }
 
-  Context { look, to_machine }
+  Context { look, to_machine, text: if is_text { element.label() } else { parent.text } }
 }
 
 // Returns false if the shape's color is skipped or isn't listed.
