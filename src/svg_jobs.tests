@@ -263,3 +263,13 @@ test "text that has no characters is ignored" with scenarios {
       == "422 unsupported"
   })
 }
+
+test "a path may move away and back, but not so far that it would be cut in the wrong place"
+    with scenarios {
+  with_ann(ann => {
+    outline = "M10.3 50m1e16 0m-1e16 0h10"
+    expect refusal_in(upload(ann, red_path(outline))) == "422 unsupported"
+    expect segments_of(ann, upload(ann, red_path(outline.replace("1e16", "1e3"))))
+      == [line(10.3, 50.0, 20.3, 50.0)]
+  })
+}
