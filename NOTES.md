@@ -123,7 +123,7 @@ Each has the answer that the service gives today.
   it might show that.
 - A file whose root has no namespace is read as SVG, and the prefixes `inkscape` and `sodipodi` needn't
   be declared.
-- A shape that reaches the page only as the difference of numbers over 100,000 km is unsupported, since
-  rounding could have moved it.
+- A shape whose numbers are over README.md's limit gets `off_page`, and not `unsupported`, if its
+  transforms put it off the page, even by rounding.
 - An account with no allowance gets 403 before its request is read. Files are converted one at a time.
 - Converted coordinates and angles are rounded to six decimal places.

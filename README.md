@@ -134,6 +134,11 @@ would be skipped:
 - a backslash outside quotes, a quote that isn't closed on its line, or a closing bracket that doesn't match
 - a rule inside another, or the property `all`
 
+**So is a shape that's placed by huge numbers,** since rounding could have moved it. Its distance from the
+file's origin, at the start of each relative command of its path, may add up to 100,000 km, and so may its
+transforms' shifts. Lengths count at the most that its transforms could stretch them, even where one undoes
+another. An angle may be up to a billion degrees.
+
 ## The API
 
 Lengths are in mm, speeds in mm/s and power in percent. Angles are in degrees, counterclockwise from
@@ -227,9 +232,9 @@ Only tested:
   crossed faster than the head can move.
 - Converting an SVG file: that what's visible is cut once, where it was drawn, and nothing else is.
   Generated curves under generated transforms are compared with their own formulas, and generated
-  styles with what their declarations mean. Other colors, hiding and refusals are compared with cases
-  written by hand, and no test has a file from a real editor. The proofs above begin at the converted
-  drawing, which is priced by the same code as `POST /jobs`.
+  styles with what their declarations mean. Other colors, hiding, huge numbers and refusals are compared
+  with cases written by hand, and no test has a file from a real editor. The proofs above begin at the
+  converted drawing, which is priced by the same code as `POST /jobs`.
 - That the largest and most awkward files are answered within 10 seconds on a server of 256 MB, and that
   a file's text isn't saved or logged. The compiler checks that converting one can't open or fetch
   anything.

@@ -125,6 +125,9 @@ fn Walk.cut(edit self, shape: Shape, element: Element, context: Context) -> Bool
   context.look.check_supported(element)
   var pen = Pen(@page.size, max_segments - @segment_count)
   outline.trace(shape, element, @page.viewport, piece => {
+    // This comes first, since rounding may also have moved the piece off the page.
+    if not context.to_machine.is_precise_for(piece.reach) { fail imprecise(element) }
+
     pen.draw(piece.transformed(context.to_machine)) catch Refusal { reason: :off_page, .. } {
       fail Refusal {
         reason: :off_page,
@@ -134,13 +137,17 @@ fn Walk.cut(edit self, shape: Shape, element: Element, context: Context) -> Bool
 
     if not context.to_machine.is_precise_at(piece.from)
         or not context.to_machine.is_precise_at(piece.to) {
-      fail unsupported("The size of the numbers that place {element.label()}")
+      fail imprecise(element)
     }
   })
 
   @segment_count += pen.segments.size
   layer.segments.extend(pen.segments)
   true
+}
+
+fn imprecise(element: Element) -> Refusal {
+  unsupported("The size of the numbers that place {element.label()}")
 }
 
 fn Walk.into_layers(take self) -> List<Layer> {

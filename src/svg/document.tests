@@ -139,11 +139,18 @@ test "a shape isn't cut where rounding may have moved it" {
   content = each(
     "<line x1='1e15' x2='1000000000000010.07' transform='translate(-1e15)'/>",
     "<line x2='2' transform='translate(1e17) translate(5) translate(-1e17)'/>",
+    "<path d='M10.3 50m1e18 0m-1e18 0h-10'/>",
   )
 
   expect outcome(with_line(content)) == "unsupported"
   expect outcome(with_line("<line x1='1e9' x2='1000000002' transform='translate(-1e9)'/>")) == "1 2"
   expect outcome(with_line("<line x2='1e15'/>")) == "off_page"
+}
+
+test "ordinary numbers don't add up to too much, however many there are" {
+  turned = "<g transform='rotate(45 100 50)'>".repeat(8000) + "<line x2='2'/>" + "</g>".repeat(8000)
+  expect outcome(with_line(turned)) == "1 2"
+  expect outcome(with_line("<path d='M0 0{"m199 99m-199-99".repeat(50_000)}h2'/>")) == "1 2"
 }
 
 test message_for {

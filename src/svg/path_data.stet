@@ -16,6 +16,7 @@ type Reader {
   input: Scanner,
   place: Vector = origin,
   subpath_start: Vector = origin,
+  reach: F64 = 0.0,  // the total size of the places that relative commands have gone on from
   handle: Handle = :absent,
   is_after_comma: Bool = false,  // Only a number may come next.
 }
@@ -62,8 +63,9 @@ fn Reader.command(edit self) -> u8? {
 
 // Reads one command's numbers. A move has no piece.
 fn Reader.follow(edit self, command: u8) -> Piece? {
-  from = @place
+  (from, reach) = (@place, @reach)
   base = if command is 'a'..='z' { from } else { origin }
+  @reach += base.length()
   handle = replace(edit @handle, :absent)
   piece = match command.lower_ascii() {
     'm' => {
@@ -87,13 +89,16 @@ fn Reader.follow(edit self, command: u8) -> Piece? {
         is_clockwise: @flag(),
       }
 
-      arc(from, @point(base), options)
+      // An arc back to its own start is left out, and rounding mustn't turn it into a circle.
+      to = @point(base)
+      is_back = command == 'A' and from.distance_to(to) <= 2.0 * F64.epsilon() * reach
+      if is_back { line(from, to) } else { arc(from, to, options) }
     }
     else => fail BrokenPath {}
   }
 
   @place = piece.to
-  piece
+  Piece { ..piece, reach: piece.reach + reach }
 }
 
 fn Reader.cubic(edit self, first: Vector, base: Vector) -> Piece {

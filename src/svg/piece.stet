@@ -3,7 +3,9 @@ import math { pi, tau }
 import ../drawing { Vector }
 import ./transform { rotation, Transform }
 
-pub data Piece { from: Vector, to: Vector, course: Course }
+// `reach` is the total size of the numbers that were added up to place it, which bounds their
+// rounding.
+pub data Piece { from: Vector, to: Vector, course: Course, reach: F64 = 0.0 }
 
 pub type Course =
   | straight
@@ -55,7 +57,7 @@ pub fn arc(from: Vector, to: Vector, options: ArcOptions) -> Piece {
     radians: 2.0 * if options.is_large { pi - sine.asin() } else { sine.asin() },
   }
 
-  Piece { from, to, course: :elliptical(bend) }
+  Piece { from, to, course: :elliptical(bend), reach: to_ellipse.reach }
 }
 
 pub fn Piece.transformed(self, transform: Transform) -> Piece {

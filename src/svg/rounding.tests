@@ -25,6 +25,7 @@ fn detours(big: Str) -> List<Text> {
     path("M10.2 50.7h10", "{shift}{"translate(.000002)".repeat(50_000)}{unshift}"),
     path("M.16 50.7h10", "{shear} matrix(1 0 .2 1 0 0) {unshear}"),
     "<g transform='{shear} matrix(1 0 .2 1 0 0)'>{path("M.16 50.7h10", unshear)}</g>",
+    path("M10.3 50.7h10", "{shear} matrix(1 1 0 1 0 0) matrix(1 -1 0 1 0 0) {unshear}"),
     path("M10.3 50.7h10", "rotate({turns}1) rotate(-1)"),
     path("M10.3 50.7h10", "skewX({turns}1) skewX(-1)"),
     path("M10.3 50.7A5 .001 {turns}0 0 1 20.3 50.7"),
