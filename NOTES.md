@@ -1,12 +1,7 @@
 # Notes
 
 ## Open questions
-Each has the answer that the service gives today.
-
-- **Is skipped path charged?** It isn't. The ticket doesn't say, and rule 2 has members pay only for the
-  path that was completed. So a job that skips some finishes for less than its quote.
-- **Should skipping give back the skipped path's time at once?** It doesn't. The job holds the rest of
-  its quote until it's finished or canceled, as any other does, and that time is free again then.
+None.
 
 ## Rules that must always hold
 1. I never pay more for a job than the quote that I accepted.
@@ -72,6 +67,8 @@ Each has the answer that the service gives today.
   further place.
 - A `from_layer` is written in digits, as the API's other whole numbers are, so `1.0` and `1e0` get 400.
   So does a body with any other field. That 400 comes before the refusals that are about the job.
+- Skipped path isn't charged, so a job that skips some finishes for less than its quote.
+- A skip doesn't shrink the hold. The job holds the rest of its quote until it's finished or canceled.
 - After a skip, the travel to the new layer is charged as it was quoted, from the end of the layer
   before, wherever the head really is.
 - A report may be up to 0.01 mm past the end of its segment. One that's off the path gets 422, and the
