@@ -56,6 +56,8 @@ fn main() {
   _ = upload(sam, polyline(50_001), 201)
   expect_just_line(sam, "<path d='M9 9{filled("t0 0")}'/>")
   expect_just_line(sam, filled("<g/>"))
+  expect_just_line(sam, filled("<text/>"))
+  expect_just_line(sam, "<g style='fill:{filled("(")}'/>")
   expect_just_line(sam, "<style>.a\{stroke:blue;marker:url(#m)}</style><g class='{filled("a ")}'/>")
 
   // These would take more than all of the memory, if they were converted at once.

@@ -12,7 +12,7 @@ const url_marks = ascii_set("\"'\\([]\{}")
 // Puts a space for each comment and empties each string, since no cut depends on one. What's left
 // has no escapes, and each closing bracket matches the last that was opened.
 pub fn simplify(css: Str) -> Text {
-  var input = scan.new(css), text = "", closers = List<Char>()
+  var input = scan.new(css), text = "", closers = ""
   loop {
     plain = input.eat_until_one_of(marks)
     text.add(plain)
