@@ -2,8 +2,8 @@ import runtime
 import tasks
 import server/scenarios { as_user, kill, Reply, start, TestClient }
 import ./workshop {
-  accepted_job, account_of, ended, enroll, finished, id_of, make_key, new_machine, quick_strip,
-  quoted_job, run, sign_up, try_password, with_server,
+  accepted_job, account_of, ended, enroll, finished, id_of, key_holder, make_key, new_machine,
+  quick_strip, quoted_job, run, sign_up, try_password, with_server,
 }
 
 const shut_out = `{"shut_out":true}`
@@ -111,7 +111,7 @@ test "only the head steward changes a steward's access, and nobody their own" wi
 test "a steward who is let back in has their role, and not their keys" with scenarios {
   with_server(() => {
     (sam, bo, laser) = (workshop.log_in("sam"), workshop.appoint("bo"), new_machine())
-    spare = as_user("spare").with_login(make_key(bo, "bo"), token_at: "key")
+    spare = key_holder(make_key(bo, "bo"))
     expect spare.get("/queue").status() == 200
     for body in [shut_out, let_in] {
       expect sam.put("/members/{id_of("bo")}/access", body).status() == 200

@@ -45,17 +45,17 @@ test "a quote needs an enrolled member and a real path" with scenarios {
 test "new settings change new quotes, and not old ones" with scenarios {
   with_server(() => {
     ann = enroll("ann", 1)
-    id = ann.post("/jobs", strip(80)).text_at("id")
+    path = quoted_job(ann, strip(80))
     expect log_in("sam").patch("/settings", `{"wear_above_power":80}`).status() == 200
     expect ann.post("/jobs", strip(80)).int_at("quote.wear_ms") == 0
-    expect ann.get("/jobs/{id}").int_at("quote.wear_ms") == 10_006
+    expect ann.get(path).int_at("quote.wear_ms") == 10_006
   })
 }
 
 test "a job is shown to its member and to stewards, and to nobody else" with scenarios {
   with_server(() => {
     (ann, bo) = (enroll("ann", 1), enroll("bo", 1))
-    path = "/jobs/{ann.post("/jobs", strip(50)).text_at("id")}{each("", "/layers")}"
+    path = quoted_job(ann, strip(50)) + each("", "/layers")
     expect ann.get(path).status() == 200 and log_in("sam").get(path).status() == 200
     expect bo.get(path).status() == 404 and bo.get("/jobs").int_at("jobs.size") == 0
   })
@@ -85,11 +85,9 @@ test "accepting a quote holds its time, and canceling gives it back" with scenar
 test "when two quotes that fit one at a time are accepted at once, one is refused" with scenarios {
   with_server(() => {
     ann = enroll("ann", 1)
-    ids = List.filled_by(2, _ => ann.post("/jobs", strip(80)).text_at("id"))
-    statuses = simulate(
-      only: [],
-      () => tasks.map_index(2, i => ann.post("/jobs/{ids[i]}/accept", "").status()),
-    )
+    paths = List.filled_by(2, _ => quoted_job(ann, strip(80)))
+    statuses =
+      simulate(only: [], () => tasks.map_index(2, i => ann.post("{paths[i]}/accept", "").status()))
     expect statuses.has(200) and statuses.has(409)
     expect ann.get("/allowance").int_at("held_ms") == 30_499
   })
@@ -98,9 +96,9 @@ test "when two quotes that fit one at a time are accepted at once, one is refuse
 test "a quote can't be accepted after its limit is lowered" with scenarios {
   with_server(() => {
     ann = enroll("ann", 1)
-    id = ann.post("/jobs", strip(80)).text_at("id")
+    path = quoted_job(ann, strip(80))
     expect log_in("sam").put("/materials/plywood", `{"max_power":79}`).status() == 200
-    expect ann.post("/jobs/{id}/accept", "").text_at("error") == "power_over_limit"
+    expect ann.post("{path}/accept", "").text_at("error") == "power_over_limit"
   })
 }
 
@@ -123,7 +121,7 @@ test "a quote whose time is up is refused for that, whatever its power or the al
 
 test "a steward may cancel a member's job, but not accept it" with scenarios {
   with_server(() => {
-    path = "/jobs/{enroll("ann", 1).post("/jobs", strip(80)).text_at("id")}"
+    path = quoted_job(enroll("ann", 1), strip(80))
     expect enroll("bo", 1).post("{path}/{each("accept", "cancel")}", "").status() == 404
     expect log_in("sam").post("{path}/accept", "").status() == 403
     expect log_in("sam").post("{path}/cancel", "").status() == 200

@@ -1,15 +1,13 @@
 import tasks
-import server/scenarios { as_user, kill, start, TestClient }
+import server/scenarios { kill, start, TestClient }
 import ./workshop {
-  accepted_job, enroll, finished, id_of, log_in, make_key, new_machine, sign_up, strip, with_server,
+  accepted_job, appoint, enroll, finished, id_of, key_holder, log_in, make_key, new_machine,
+  sign_up, strip, with_server,
 }
 
 test "only a steward with their password makes a key" with scenarios {
   with_server(() => {
-    expect enroll("ann", 1)
-        .post("/machine-keys", `{"label":"a","password":"ann password"}`)
-        .status()
-      == 403
+    expect make_key(enroll("ann", 1), "ann").status() == 403
     expect log_in("sam").post("/machine-keys", `{"label":"a","password":"a bad guess"}`).status()
       == 403
     expect log_in("sam").get("/machine-keys").int_at("keys.size") == 0
@@ -37,12 +35,9 @@ test "the machine sees the queue and its drawings, until its key is revoked" wit
 
 test "a dismissed steward can't use a key that they made to see or charge a job" with scenarios {
   with_server(() => {
-    (sam, ann, bo) = (log_in("sam"), enroll("ann", 1), sign_up("bo"))
-    role = "/members/{id_of("bo")}/role"
-    expect sam.put(role, `{"is_steward":true}`).status() == 200
-    made = bo.post("/machine-keys", `{"label":"spare","password":"bo password"}`)
-    spare = as_user("spare").with_login(made, token_at: "key")
-    expect sam.put(role, `{"is_steward":false}`).status() == 200
+    (sam, ann) = (log_in("sam"), enroll("ann", 1))
+    spare = key_holder(make_key(appoint("bo"), "bo"))
+    expect sam.put("/members/{id_of("bo")}/role", `{"is_steward":false}`).status() == 200
 
     path = accepted_job(ann)
     replies = [
@@ -79,9 +74,7 @@ test "whatever someone got as a steward works until they're dismissed, and no lo
         :make_key(maker) => {
           made = make_key(people[Int(maker)], maker.name)
           expect made.status() == if in_office[Int(maker)] { 201 } else { 403 }
-          if made.status() == 201 {
-            keys.push(HeldKey { maker, client: as_user("key").with_login(made, token_at: "key") })
-          }
+          if made.status() == 201 { keys.push(HeldKey { maker, client: key_holder(made) }) }
         }
         :crash => {
           kill()
@@ -104,9 +97,8 @@ test "whatever someone got as a steward works until they're dismissed, and no lo
 
 test "a key that's made just as its steward is dismissed doesn't survive" with scenarios {
   with_server(() => {
-    (sam, bo) = (log_in("sam"), sign_up("bo"))
+    (sam, bo) = (log_in("sam"), appoint("bo"))
     role = "/members/{id_of("bo")}/role"
-    expect sam.put(role, `{"is_steward":true}`).status() == 200
 
     // The dismissal comes before, while or after Bo's password is checked.
     delay = each(0ms, 5ms, 10ms, 20ms, 50ms)

@@ -5,8 +5,8 @@ import server/scenarios { kill, Reply, start, TestClient }
 import ./meter { Along, Position }
 import ./svg/samples { file_with }
 import ./workshop {
-  accepted_job, enroll, finished, log_in, new_machine, quoted_job, red_layer, run, svg_job,
-  three_layers, with_server,
+  accepted_job, ended, enroll, finished, log_in, new_machine, quoted_job, red_layer, refusal, run,
+  svg_job, three_layers, with_ann,
 }
 
 fn at(layer: Size, pass: Size, along_mm: Along) -> Position {
@@ -15,26 +15,19 @@ fn at(layer: Size, pass: Size, along_mm: Along) -> Position {
 
 // The path as far as here costs 10,494 ms.
 const midway = at(0, 1, 50)
-
-fn ended_at(position: Position, outcome: Str = "stopped") -> Text {
-  json.object().put("outcome", outcome).put("at", position).finish()
-}
+const stopped_midway = ended("stopped", 1, 50)
 
 fn cut_from(reply: Reply, field: Str = "cut_from") -> Position {
   json.decode<Position>(reply.json_at(field))
 }
 
-fn refusal(reply: Reply) -> Text { "{reply.status()} {reply.text_at("error")}" }
-
 // One of Ann's jobs.
 type AnnsJob { ann: TestClient, machine: TestClient, path: Text }
 
-fn with_stopped_job(scene: fn(AnnsJob), stop: Position = midway) {
-  with_server(() => {
-    expect log_in("sam").put("/materials/plywood", `{"max_power":85}`).status() == 200
-    (ann, machine) = (enroll("ann", 120), new_machine())
-    job = AnnsJob { ann, machine, path: accepted_job(ann, three_layers) }
-    expect job.run(ended_at(stop)).int_at("quote.total_ms") == 34_340
+fn with_stopped_job(scene: fn(AnnsJob), report: Str = stopped_midway) {
+  with_ann(ann => {
+    job = AnnsJob { ann, machine: new_machine(), path: accepted_job(ann, three_layers) }
+    expect job.run(report).int_at("quote.total_ms") == 34_340
     scene(job)
   })
 }
@@ -67,7 +60,7 @@ test "a job resumes from the start of a later layer, even after a restart" with 
 test "a job may skip ahead each time that it stops, and pays only for what was cut" with scenarios {
   with_stopped_job(job => {
     _ = job.resume_from("1")
-    expect cut_from(job.run(ended_at(at(1, 0, 20)))) == at(1, 0, 20)
+    expect cut_from(job.run(ended("stopped", 0, 20, layer: 1))) == at(1, 0, 20)
     expect refusal(job.resume_from("1")) == "422 bad_layer"
     resumed = job.resume_from("2")
     expect resumed.status() == 200 and cut_from(resumed) == at(2, 0, 0)
@@ -111,7 +104,7 @@ test "with no layer, a job resumes where it stopped" with scenarios {
 
 test "going on from the very end of a layer skips nothing, and costs the whole quote"
     with scenarios {
-  with_stopped_job(stop: at(0, 2, 100), scene: job => {
+  with_stopped_job(report: ended("stopped", 2, 100), scene: job => {
     expect job.show().int_at("charged_ms") == 20_988
     expect cut_from(job.resume_from("1")) == at(1, 0, 0)
     expect job.run(finished).int_at("charged_ms") == 34_340
@@ -165,8 +158,9 @@ test "skipped path isn't charged, and its time is free again once the job is ove
 test "a report from skipped path is free, and doesn't send the machine back" with scenarios {
   with_stopped_job(job => {
     _ = job.resume_from("2")
-    expect cut_from(job.machine.put("{job.path}/runs/1", ended_at(midway))) == at(2, 0, 0)
-    stopped = job.run(ended_at(each(at(0, 2, 10), at(1, 0, 50), at(2, 0, 0)), "fault"))
+    expect cut_from(job.machine.put("{job.path}/runs/1", stopped_midway)) == at(2, 0, 0)
+    (layer, pass, along_mm) = each((0, 2, 10), (1, 0, 50), (2, 0, 0))
+    stopped = job.run(ended("fault", pass, along_mm, layer))
     expect stopped.int_at("runs.1.charge_ms") == 0 and cut_from(stopped) == at(2, 0, 0)
 
     kill()
@@ -202,14 +196,13 @@ test "whatever fails, a skip that's acknowledged is kept, and none is half made"
 
 test "a file's layers are counted as its drawing has them, and not as its colors were listed"
     with scenarios {
-  with_server(() => {
-    (ann, machine) = (enroll("ann", 120), new_machine())
+  with_ann(ann => {
     lines = ["blue", "red", "lime"].map(color => "<path d='M0 100h100' stroke='{color}'/>")
     colors = [`{"color":"blue","skip":true}`, red_layer, red_layer.replace("#ff0000", "lime")]
     quoted = ann.post("/jobs/svg", svg_job(file_with(lines.join("")), colors.join(",")))
-    job = AnnsJob { ann, machine, path: "/jobs/{quoted.text_at("id")}" }
+    job = AnnsJob { ann, machine: new_machine(), path: "/jobs/{quoted.text_at("id")}" }
     expect ann.post("{job.path}/accept", "").status() == 200
-    _ = job.run(ended_at(at(0, 0, 50)))
+    _ = job.run(ended("stopped", 0, 50))
     expect ann.get("{job.path}/layers").int_at("layers.size") == 2
     expect refusal(job.resume_from("2")) == "422 bad_layer"
     expect cut_from(job.resume_from("1")) == at(1, 0, 0)

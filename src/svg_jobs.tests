@@ -4,16 +4,8 @@ import ./drawing { Segment, Vector }
 import ./shapes { arc, line }
 import ./svg/samples { distance_to_cut, file_with }
 import ./workshop {
-  account_of, ended, enroll, finished, log_in, new_machine, red_layer, run, sign_up, strip, svg_job,
-  with_server,
-}
-
-// Ann has 120 minutes, and plywood's limit is 85.
-fn with_ann(scene: fn(TestClient)) {
-  with_server(() => {
-    expect log_in("sam").put("/materials/plywood", `{"max_power":85}`).status() == 200
-    scene(enroll("ann", 120))
-  })
+  account_of, ended, finished, new_machine, red_layer, refusal, run, sign_up, strip, svg_job,
+  with_ann,
 }
 
 const bottom_edge = `<line x1="0" y1="100" x2="100" y2="100" stroke="red"/>`
@@ -28,9 +20,6 @@ fn segments_of(member: TestClient, quoted: Reply, layer: Int = 0) -> List<Segmen
   drawn = member.get("/jobs/{quoted.text_at("id")}/layers")
   json.decode<List<Segment>>(drawn.json_at("layers.{layer}.segments"))
 }
-
-// Such as "422 off_page".
-fn refusal_in(reply: Reply) -> Text { "{reply.status()} {reply.text_at("error")}" }
 
 test "a job from a file is quoted, stopped, resumed and charged like any other" with scenarios {
   with_ann(ann => {
@@ -61,8 +50,7 @@ test "the root gives the page's size and scale" with scenarios {
       `<svg width="100mm" height="100mm" viewBox="10 0 50 25">` + red_path("M10 0H60") + "</svg>"
     expect segments_of(ann, ann.post("/jobs/svg", svg_job(fitted)))
       == [line(0.0, 75.0, 100.0, 75.0)]
-    expect refusal_in(ann.post("/jobs/svg", svg_job(inches.replace("4in", "100%"))))
-      == "422 no_size"
+    expect refusal(ann.post("/jobs/svg", svg_job(inches.replace("4in", "100%")))) == "422 no_size"
   })
 }
 
@@ -131,10 +119,9 @@ test "what an editor adds is ignored, but text and dashes are refused" with scen
     expect segments_of(ann, ann.post("/jobs/svg", svg_job(prolog + file_with(content)))) == plain
 
     labeled = upload(ann, red_path(triangle) + `<text id="label">Ann</text>`)
-    expect refusal_in(labeled) == "422 unsupported"
+    expect refusal(labeled) == "422 unsupported"
     expect labeled.text_at("message") == `The text "label" isn't supported.`
-    expect refusal_in(upload(ann, red_path(triangle, "stroke-dasharray='2 1'")))
-      == "422 unsupported"
+    expect refusal(upload(ann, red_path(triangle, "stroke-dasharray='2 1'"))) == "422 unsupported"
   })
 }
 
@@ -143,13 +130,13 @@ test "every color has to be listed once, and only those that are cut count" with
     content = bottom_edge
       + `<line x2="300" stroke="blue" stroke-dasharray="2 1"/><rect width="9" height="9"/>`
     unknown = upload(ann, content)
-    expect refusal_in(unknown) == "422 unknown_color" and unknown.contains("#0000ff, none.")
+    expect refusal(unknown) == "422 unknown_color" and unknown.contains("#0000ff, none.")
 
     others = `{"color":"lime","speed":15,"power":100,"passes":1},`
       + `{"color":"blue","skip":true},{"color":"none","skip":true},`
-    expect refusal_in(upload(ann, content, others + red_layer.replace("50", "86")))
+    expect refusal(upload(ann, content, others + red_layer.replace("50", "86")))
       == "422 power_over_limit"
-    expect refusal_in(upload(ann, content, others + `{"color":"red","skip":true}`))
+    expect refusal(upload(ann, content, others + `{"color":"red","skip":true}`))
       == "422 nothing_to_cut"
     for wrong in [
       `{"color":"red","skip":true},{"color":"#f00","skip":true}`,
@@ -159,7 +146,7 @@ test "every color has to be listed once, and only those that are cut count" with
       `{"color":"red","speed":15,"power":101,"passes":1}`,
       `{"color":"red","speed":15,"power":50,"passes":1,"skip":true}`,
     ] {
-      expect refusal_in(upload(ann, content, wrong)) == "400 bad_request"
+      expect refusal(upload(ann, content, wrong)) == "400 bad_request"
     }
 
     expect account_of("ann").at("open_jobs").int() == 0
@@ -172,16 +159,16 @@ test "every color has to be listed once, and only those that are cut count" with
 test "a file has to be whole and on its page, and come from an enrolled member" with scenarios {
   with_ann(ann => {
     for content in ["<g>", red_path("M0 0L10"), red_path("M0 0H9", "transform='spin(3)'")] {
-      expect refusal_in(upload(ann, content)) == "400 bad_svg"
+      expect refusal(upload(ann, content)) == "400 bad_svg"
     }
 
     with_entity = `<!DOCTYPE svg [<!ENTITY a "b">]>` + file_with(bottom_edge)
-    expect refusal_in(ann.post("/jobs/svg", svg_job(with_entity))) == "400 bad_svg"
-    expect refusal_in(upload(ann, red_path("M0 0H200.2"))) == "422 off_page"
+    expect refusal(ann.post("/jobs/svg", svg_job(with_entity))) == "400 bad_svg"
+    expect refusal(upload(ann, red_path("M0 0H200.2"))) == "422 off_page"
     expect account_of("ann").at("open_jobs").int() == 0
     expect upload(ann, red_path("M0 0H200.05")).status() == 201
 
-    expect refusal_in(upload(sign_up("bo"), bottom_edge)) == "403 not_enrolled"
+    expect refusal(upload(sign_up("bo"), bottom_edge)) == "403 not_enrolled"
     expect upload(new_machine(), bottom_edge).status() == 401
   })
 }
@@ -191,7 +178,7 @@ test "files that arrive together each get their own answer" with scenarios {
     contents = [bottom_edge, "<g>", red_path("M10 50a20 20 0 0140 0")]
     replies = simulate(only: [], () => tasks.map_index(3, i => upload(ann, contents[i])))
     expect replies[0].int_at("quote.total_ms") == 6674
-    expect refusal_in(replies[1]) == "400 bad_svg"
+    expect refusal(replies[1]) == "400 bad_svg"
     expect replies[2].int_at("quote.total_ms") == 4516
     expect account_of("ann").at("open_jobs").int() == 2
   })
@@ -213,7 +200,7 @@ fn styled_size(member: TestClient, css: Str, attributes: Str) -> Text {
   content =
     "<style>{css}</style><line stroke='red' x2='9'/><rect width='20' height='20' {attributes}/>"
   reply = upload(member, content, red_layer + `,{"color":"blue","skip":true}`)
-  if reply.status() == 201 { reply.json_at("size_mm") } else { refusal_in(reply) }
+  if reply.status() == 201 { reply.json_at("size_mm") } else { refusal(reply) }
 }
 
 test "an odd style is cut as CSS says, or else is refused" with scenarios {
@@ -259,7 +246,7 @@ test "text that has no characters is ignored" with scenarios {
       expect quoted.status() == 201 and quoted.json_at("size_mm") == "[9,0]"
     }
 
-    expect refusal_in(upload(ann, cut + `<text id="text1"><tspan/><tspan>Ann</tspan></text>`))
+    expect refusal(upload(ann, cut + `<text id="text1"><tspan/><tspan>Ann</tspan></text>`))
       == "422 unsupported"
   })
 }
@@ -268,7 +255,7 @@ test "a path may move away and back, but not so far that it would be cut in the 
     with scenarios {
   with_ann(ann => {
     outline = "M10.3 50m1e16 0m-1e16 0h10"
-    expect refusal_in(upload(ann, red_path(outline))) == "422 unsupported"
+    expect refusal(upload(ann, red_path(outline))) == "422 unsupported"
     expect segments_of(ann, upload(ann, red_path(outline.replace("1e16", "1e3"))))
       == [line(10.3, 50.0, 20.3, 50.0)]
   })

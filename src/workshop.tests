@@ -12,6 +12,17 @@ pub fn with_server(scene: fn()) {
   })
 }
 
+// Also raises plywood's limit to 85%, and enrolls Ann with 120 minutes.
+pub fn with_ann(scene: fn(TestClient)) {
+  with_server(() => {
+    expect log_in("sam").put("/materials/plywood", `{"max_power":85}`).status() == 200
+    scene(enroll("ann", 120))
+  })
+}
+
+// Such as "422 off_page".
+pub fn refusal(reply: Reply) -> Text { "{reply.status()} {reply.text_at("error")}" }
+
 // Sets the server's clock, without letting any time pass.
 pub fn set_clock(to: Str) {
   wanted = time.parse(to) else panic("that's a time")
@@ -63,17 +74,16 @@ pub fn appoint(name: Str) -> TestClient {
   steward
 }
 
-// A job that cuts a 100 mm line twice, at 10 mm/s. Each pass takes 10,005 ms, and going back for
-// the second takes 483 ms. At 80% power, wear adds half of each pass, which rounds to 5,003 ms.
-pub fn strip(power: Int) -> Text {
+// A job that cuts a 100 mm line. By default each pass takes 10,005 ms, and going back for the
+// second takes 483 ms. At 80% power, wear adds half of each pass, which rounds to 5,003 ms.
+pub fn strip(power: Int, speed: Int = 10, passes: Int = 2) -> Text {
   line = `{"type":"line","from":[0,0],"to":[100,0]}`
-  layer = `{"speed":10,"power":` + "{power}" + `,"passes":2,"segments":[` + line + "]}"
+  layer = "\{\"speed\":{speed},\"power\":{power},\"passes\":{passes},\"segments\":[{line}]}"
   `{"name":"strip","material":"plywood","layers":[` + layer + "]}"
 }
 
-// One pass of that line at 15 mm/s and 50% power. It's quoted at 6,674 ms, and half costs 3,337 ms.
-pub const quick_strip =
-  strip(50).replace(`"speed":10`, `"speed":15`).replace(`"passes":2`, `"passes":1`)
+// It's quoted at 6,674 ms, and half of it costs 3,337 ms.
+pub const quick_strip = strip(50, speed: 15, passes: 1)
 
 // Its layers cost 20,988, 3,341 and 10,011 ms, which makes 34,340.
 pub const three_layers = """
@@ -112,16 +122,20 @@ pub fn make_key(maker: TestClient, name: Str) -> Reply {
   )
 }
 
-pub fn new_machine() -> TestClient {
-  made = log_in("sam").post("/machine-keys", `{"label":"laser","password":"sam password"}`)
-  as_user("laser").with_login(made, token_at: "key")
-}
+// A client that signs in with the key that `make_key` made.
+pub fn key_holder(made: Reply) -> TestClient { as_user("laser").with_login(made, token_at: "key") }
+
+pub fn new_machine() -> TestClient { key_holder(make_key(log_in("sam"), "sam")) }
 
 pub const finished = `{"outcome":"finished"}`
 
-// A report that a strip ended this far into one of its passes.
-pub fn ended(outcome: Str, pass: Int, along_mm: Int) -> Text {
-  at = json.object().put("layer", 0).put("pass", pass).put("segment", 0).put("along_mm", along_mm)
+// A report that a run ended this far into one of a layer's passes, in its first segment.
+pub fn ended(outcome: Str, pass: Int, along_mm: Int, layer: Int = 0) -> Text {
+  at = json.object()
+    .put("layer", layer)
+    .put("pass", pass)
+    .put("segment", 0)
+    .put("along_mm", along_mm)
   json.object().put("outcome", outcome).object("at", at).finish()
 }
 
