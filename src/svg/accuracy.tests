@@ -1,9 +1,9 @@
 // Compares generated files with what they draw, which is worked out here without the converter's
 // code. Everything drawn has to be cut, and everything cut has to have been drawn.
 import math { tau }
-import ../drawing { Layer, Line, Segment, Vector }
+import ../drawing { Line, Segment, Vector }
 import ./document
-import ./samples { distance_to_cut }
+import ./samples { distance_to_cut, red_palette }
 
 type Small = Int where -20 <= it <= 20
 type Extent = Int where 1 <= it <= 20
@@ -131,9 +131,7 @@ test "a shape is cut once, where it was drawn, to within 0.05 mm" (figure: Figur
 
   file =
     "<svg width='200cm' height='200cm' viewBox='-1000 -1000 2000 2000' stroke='red'>{content}</svg>"
-  palette: document.Palette =
-    Map.of_pairs([(:rgb(0xff0000), Layer { speed: 1.0, power: 1, passes: 1, segments: [] })])
-  layers = document.convert(file, palette) catch e {
+  layers = document.convert(file, red_palette()) catch e {
     expect e.reason is :nothing_to_cut and outline.is_empty()
     return
   }

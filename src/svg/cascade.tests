@@ -1,8 +1,7 @@
 // Writes styles from declarations whose meaning in CSS is known, and works out from those, without
 // reading any CSS, whether a shape is to be cut.
-import ../drawing { Layer }
-import ./document { convert, Palette }
-import ./samples { file_with }
+import ./document { convert }
+import ./samples { blue, file_with, red_palette }
 
 table Setting | property: Str      | value: Str | invalid: Str {
   red         | "stroke"           | "red"      | "rgb(255,0%,0)"
@@ -132,9 +131,7 @@ fn outcome_of(is_red_at_first: Bool, declarations: [Declaration], place: Place) 
 
   stroke = if is_red_at_first { "red" } else { "blue" }
   shapes = "<line stroke='red' x2='9'/><line stroke='{stroke}' y2='9' class='a' style='{style}'/>"
-  layer = Layer { speed: 15.0, power: 50, passes: 1, segments: [] }
-  palette: Palette =
-    Map.of_pairs([(:rgb(0xff0000), layer), (:rgb(0x0000ff), none), (:no_stroke, none)])
+  palette = red_palette(skipped: [blue, :no_stroke])
   layers = convert(file_with("<style>{css}</style>{shapes}"), palette) catch e {
     expect e.reason is :unsupported
     return :refused

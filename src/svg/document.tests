@@ -1,11 +1,7 @@
-import ./samples { file_with }
-
-const blank = Layer { speed: 15.0, power: 50, passes: 1, segments: [] }
+import ./samples { blue, empty_layer, file_with, red_palette }
 
 // Cuts red and then blue, and skips gray.
-fn usual_palette() -> Palette {
-  Map.of_pairs([(:rgb(0xff0000), blank), (:rgb(0x0000ff), blank), (:rgb(0x808080), none)])
-}
+fn usual_palette() -> Palette { red_palette(also_cut: [blue], skipped: [:rgb(0x808080)]) }
 
 // Each layer's lines by their lengths, or else the refusal's code.
 fn outcome(text: Str) -> Text {
@@ -175,7 +171,7 @@ test with_root {
 
 test "a file may cut 100 colors, from a longer list" {
   var palette: Palette = Map()
-  for blue in 0..200 { palette[:rgb(u32(blue))] = blank }
+  for shade in 0..200 { palette[:rgb(u32(shade))] = empty_layer }
   lines = List.filled_by(101, i => "<line x2='1' stroke='rgb(0,0,{i})'/>")
   expect convert(file_with(lines[..100].join("")), palette).size == 100
   expect convert(file_with(lines.join("")), palette) fails Refusal { reason: :bad_request, .. }

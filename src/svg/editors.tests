@@ -2,16 +2,12 @@
 import sim
 import ../drawing { Layer, size_of }
 import ../pricing { meter_for, Settings }
-import ./document { convert, Palette }
-import ./samples { shown }
+import ./document { convert }
+import ./samples { red_palette, shown }
 
 const files = embed "editors/"
 
-fn converted(file: [u8]) -> List<Layer> {
-  palette: Palette =
-    Map.of_pairs([(:rgb(0xff0000), Layer { speed: 9.0, power: 9, passes: 1, segments: [] })])
-  convert(file.utf8_lossy(), palette)
-}
+fn converted(file: [u8]) -> List<Layer> { convert(file.utf8_lossy(), red_palette()) }
 
 test "each editor's file is cut at its real size" {
   expect size_of(converted(files[each(0..3)].1)).map(shown) == "50.8,25.4"

@@ -1,7 +1,7 @@
 // Draws one line by way of large numbers that cancel out exactly, in each place that a file can.
-import ../drawing { Layer, Vector }
-import ./document { convert, Palette }
-import ./samples { file_with }
+import ../drawing { Vector }
+import ./document { convert }
+import ./samples { file_with, red_palette }
 
 fn path(outline: Str, transform: Str = "") -> Text {
   "<path stroke='red' d='{outline}' transform='{transform}'/>"
@@ -35,10 +35,8 @@ fn detours(big: Str) -> List<Text> {
 test "a line is cut where it's drawn, and is refused only if its numbers are huge" {
   set_time_limit(2m)
   zeros = each(0..=24)
-  palette: Palette =
-    Map.of_pairs([(:rgb(0xff0000), Layer { speed: 15.0, power: 50, passes: 1, segments: [] })])
   for content in detours(each("1", "4") + "0".repeat(zeros)) {
-    layers = convert(file_with(content), palette) catch e {
+    layers = convert(file_with(content), red_palette()) catch e {
       expect zeros > 3 and e.reason is :unsupported | :off_page
       continue
     }

@@ -1,5 +1,7 @@
 // Helpers for the tests in this folder.
-import ../drawing { Segment, Vector }
+import ../drawing { Layer, Segment, Vector }
+import ./color { Color }
+import ./document { Palette }
 import ./piece { Piece }
 import ./xml { Element, Reader }
 
@@ -45,4 +47,15 @@ pub fn file_with(content: Str) -> Text {
   `<svg xmlns="http://www.w3.org/2000/svg" width="200mm" height="100mm" viewBox="0 0 200 100">`
     + content
     + "</svg>"
+}
+
+pub const blue: Color = :rgb(0x0000ff)
+pub const empty_layer = Layer { speed: 15.0, power: 50, passes: 1, segments: [] }
+
+// Cuts red, and then any other colors that are to be cut.
+pub fn red_palette(also_cut: [Color] = [], skipped: [Color] = []) -> Palette {
+  var palette: Palette = Map.of_pairs([(:rgb(0xff0000), empty_layer)])
+  for color in also_cut { palette[color] = empty_layer }
+  for color in skipped { palette[color] = none }
+  palette
 }
