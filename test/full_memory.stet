@@ -1,8 +1,8 @@
 // Has members ask for quotes until there's no room for another. The jobs that were accepted before
 // then must still run, and canceling one or shutting a member out must still work.
-import exec
 import web
-import ./built { call, large_job, new_member, polyline, send, set_up, start, svg_job }
+import ./sample_jobs { large_job, polyline, svg_job }
+import ./server_helpers { call, new_member, send, set_up, start, stop_cleanly }
 
 fn fill_with_quotes(members: [web.Client]) {
   for segment_count in [50_000, 5000, 200, 1] {
@@ -28,7 +28,7 @@ fn shut_out_largest(sam: web.Client) {
 }
 
 fn main() {
-  server = start([exec.EnvVar { name: "STET_MEMORY", value: "256M" }])
+  server = start()
   (sam, machine) = set_up()
   (to_cut, to_cancel) = (accepted_job(sam), accepted_job(sam))
 
@@ -56,5 +56,5 @@ fn main() {
   _ = call(latecomer, "POST", "/jobs", large_job(1), 507)
   for _ in 0..2 { shut_out_largest(sam) }
   _ = call(latecomer, "POST", "/jobs", large_job(1), 201)
-  if exec.stop(server, :term, 10s) is not :exited(0) { panic("the server didn't stop cleanly") }
+  stop_cleanly(server, 10s)
 }

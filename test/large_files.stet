@@ -1,10 +1,10 @@
 // Sends the largest and the most awkward SVG files to a server of 256 MB. Each has to be answered
 // within 10 seconds, and a refusal has to leave no job behind.
-import exec
 import json
 import tasks
 import web
-import ./built { call, polyline, set_up, start, svg_job }
+import ./sample_jobs { polyline, svg_job }
+import ./server_helpers { call, set_up, start, stop_cleanly }
 
 const line = "<line y1='100' x2='100' y2='100'/>"
 
@@ -29,7 +29,7 @@ fn expect_just_line(member: web.Client, more: Str) {
 }
 
 fn main() {
-  server = start([exec.EnvVar { name: "STET_MEMORY", value: "256M" }])
+  server = start()
   (sam, _) = set_up()
 
   expect_refusal(sam, polyline(50_002), 413, "too_many_segments")
@@ -64,5 +64,5 @@ fn main() {
   classes = List.filled_by(100_000, i => ".a{i}\{stroke:{"x".repeat(60)}}").join("")
   _ = tasks.map_index(12, _ => expect_just_line(sam, "<style>{classes}</style>"))
   expect_just_line(sam, "")
-  if exec.stop(server, :term, 10s) is not :exited(0) { panic("the server didn't stop cleanly") }
+  stop_cleanly(server, 10s)
 }

@@ -1,6 +1,6 @@
 // Restarts full servers of several sizes, after a clean stop and after a kill.
-import ./built { zigzags }
-import ./trial { run_all, Trial }
+import ./restart_helpers { run_all, Trial }
+import ./sample_jobs { zigzags }
 
 fn main() {
   run_all([

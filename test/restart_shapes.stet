@@ -1,7 +1,7 @@
 // Restarts servers that are full of jobs of every shape. A list that grows by doubling wastes the
 // most when it's one longer than a power of two, so the layers have each such length.
-import ./built { large_job, zigzags }
-import ./trial { run_all, Trial }
+import ./restart_helpers { run_all, Trial }
+import ./sample_jobs { large_job, zigzags }
 
 fn main() {
   run_all(List.filled_by(8, i => {

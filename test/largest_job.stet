@@ -1,7 +1,8 @@
 // Takes the largest job that the limits allow through the built server, with a kill on the way.
 import exec
 import web
-import ./built { call, large_job, set_up, start }
+import ./sample_jobs { large_job }
+import ./server_helpers { call, set_up, start, stop_cleanly }
 
 // The job has 100 layers that are alike, and cuts only the first and the last.
 fn skip_to_last_layer(sam: web.Client, machine: web.Client) {
@@ -23,7 +24,7 @@ fn skip_to_last_layer(sam: web.Client, machine: web.Client) {
 }
 
 fn main() {
-  var server = start()
+  var server = start(memory: none)
   (sam, machine) = set_up()
 
   // One more segment is too many, and so is a sixth open job of this size.
@@ -48,7 +49,7 @@ fn main() {
   }
 
   _ = exec.stop(server, :kill, 0s)
-  server = start()
+  server = start(memory: none)
   _ = call(sam, "POST", "/jobs/{id}/resume", "", 200)
   _ = call(machine, "POST", "/jobs/{id}/start", "", 200)
   _ = call(machine, "PUT", "/jobs/{id}/runs/2", `{"outcome":"finished"}`, 200)
@@ -57,5 +58,5 @@ fn main() {
   }
 
   skip_to_last_layer(sam, machine)
-  if exec.stop(server, :term, 10s) is not :exited(0) { panic("the server didn't stop cleanly") }
+  stop_cleanly(server, 10s)
 }

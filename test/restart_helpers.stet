@@ -6,10 +6,11 @@ import json
 import tasks
 import unix
 import web
-import ./built { call, new_member, send, set_up, start, zigzags }
+import ./sample_jobs { zigzags }
+import ./server_helpers { call, least_memory, new_member, send, set_up, start, stop_cleanly }
 
 pub data Trial {
-  memory: Literal = "256M",
+  memory: Literal = least_memory,
   member_count: Int = 8,
   job: Text,
   signal: unix.SignalKind = :term,
@@ -74,8 +75,7 @@ pub fn run_all(trials: [Trial]) {
 }
 
 fn run(trial: Trial) {
-  settings = [exec.EnvVar { name: "STET_MEMORY", value: "{trial.memory}" }]
-  var server = start(settings)
+  var server = start(trial.memory)
   (sam, machine) = set_up()
   members = List.filled_by(trial.member_count, i => new_member(sam, "member{i}", 100_000))
   jobs = if trial.are_sent_together {
@@ -92,7 +92,7 @@ fn run(trial: Trial) {
   _ = call(machine, "POST", "/jobs/{jobs[0].id}/start", "", 200)
 
   _ = exec.stop(server, trial.signal, 30s)
-  server = start(settings)
+  server = start(trial.memory)
   _ = call(machine, "GET", "/jobs/{jobs[1].id}/layers", "", 200)
   done = call(machine, "PUT", "/jobs/{jobs[0].id}/runs/1", `{"outcome":"finished"}`, 200)
   if done.at("charged_ms").int() != jobs[0].total_ms { panic("the charge isn't the quote") }
@@ -101,6 +101,6 @@ fn run(trial: Trial) {
 
   // The server was only just full, so that has made room.
   if not trial.are_sent_together { wait_for_room(sam) }
-  if exec.stop(server, :term, 30s) is not :exited(0) { panic("the server didn't stop cleanly") }
+  stop_cleanly(server, 30s)
   io.remove_tree("data")
 }
