@@ -1,6 +1,9 @@
 import tasks
 import server/scenarios { kill, start }
-import ./workshop { enroll, log_in, quoted_job, set_clock, sign_up, strip, with_server }
+import ./workshop {
+  enroll, log_in, quick_strip, quoted_job, refusal, set_clock, sign_up, strip, with_ann,
+  with_server,
+}
 
 test "a quote shows cutting, travel and wear, and survives a crash" with scenarios {
   with_server(() => {
@@ -14,6 +17,22 @@ test "a quote shows cutting, travel and wear, and survives a crash" with scenari
     start([])
     expect ann.get("/jobs").json_at("jobs.0.quote") == quoted.json_at("quote")
     expect ann.get("/jobs/{quoted.text_at("id")}/layers").int_at("layers.0.passes") == 2
+  })
+}
+
+test "a request that repeats its idempotency key makes no second job, even after a crash"
+    with scenarios {
+  with_ann(ann => {
+    keyed = ann.with_header("Idempotency-Key", "strip-1")
+    (first, second) = (keyed.post("/jobs", quick_strip), keyed.post("/jobs", quick_strip))
+    kill()
+    start([])
+    for reply in [first, second, keyed.post("/jobs", quick_strip)] {
+      expect reply.status() == 201 and reply.text_at("id") == first.text_at("id")
+    }
+
+    expect refusal(keyed.post("/jobs", quick_strip.replace("strip", "other"))) == "409 key_reused"
+    expect ann.get("/jobs").int_at("jobs.size") == 1
   })
 }
 

@@ -26,3 +26,13 @@ test "each list of jobs has every job once, in order, across its pages" with sce
     expect listed == expected
   })
 }
+
+test "a page of any list may be asked to have 1 to 200 items" with scenarios {
+  with_server(() => {
+    sam = log_in("sam")
+    for list in ["/jobs", "/queue", "/faults", "/members"] {
+      statuses = [0, 1, 200, 201].map(limit => sam.get("{list}?limit={limit}").status())
+      expect statuses == [400, 200, 200, 400]
+    }
+  })
+}

@@ -2,8 +2,8 @@ import runtime
 import tasks
 import server/scenarios { day, kill, wait }
 import ./workshop {
-  accepted_job, appoint, ended, enroll, finished, id_of, log_in, new_machine, quick_strip, run,
-  strip, with_server,
+  accepted_job, appoint, ended, enroll, finished, id_of, log_in, new_machine, quick_strip,
+  quoted_job, refusal, run, strip, with_ann, with_server,
 }
 
 test "a stopped job pays for what was cut, and resuming it pays for the rest" with scenarios {
@@ -80,6 +80,42 @@ test "a lowered limit stops a job from starting or resuming, but not from ending
     expect machine.post("{waiting}/start", "").text_at("error") == "power_over_limit"
     expect machine.put("{running}/runs/1", ended("stopped", 0, 50)).status() == 200
     expect ann.post("{running}/resume", "").text_at("error") == "power_over_limit"
+  })
+}
+
+test "a withdrawn material holds its jobs up until it's allowed again" with scenarios {
+  with_ann(ann => {
+    (sam, machine, quoted) = (log_in("sam"), new_machine(), quoted_job(ann, quick_strip))
+    (waiting, running) = (accepted_job(ann, quick_strip), accepted_job(ann, quick_strip))
+    expect machine.post("{running}/start", "").status() == 200
+    expect sam.delete("/materials/plywood").status() == 204
+    expect machine.get("/queue").int_at("jobs.size") == 2
+
+    stopped = machine.put("{running}/runs/1", ended("stopped", 0, 50))
+    expect stopped.status() == 200 and stopped.int_at("charged_ms") == 3337
+    requests = [(ann, "{quoted}/accept"), (machine, "{waiting}/start"), (ann, "{running}/resume")]
+    for (client, path) in requests {
+      expect refusal(client.post(path, "")) == "422 unknown_material"
+    }
+
+    expect sam.put("/materials/plywood", `{"max_power":85}`).status() == 200
+    for (client, path) in requests { expect client.post(path, "").status() == 200 }
+  })
+}
+
+test "a report has three decimal places, and may be 0.01 mm past its segment" with scenarios {
+  with_ann(ann => {
+    (machine, path) = (new_machine(), accepted_job(ann, quick_strip))
+    (first_run, at_end) = ("{path}/runs/1", ended("stopped", 0, 100))
+    expect machine.post("{path}/start", "").status() == 200
+    expect machine.put(first_run, at_end.replace("100", "33.3333")).status() == 400
+    expect refusal(machine.put(first_run, at_end.replace("100", "100.011"))) == "422 not_on_path"
+
+    stopped = machine.put(first_run, at_end.replace("100", "100.01"))
+    expect stopped.status() == 200 and stopped.text_at("status") == "stopped"
+    expect stopped.int_at("charged_ms") == 6674 and stopped.int_at("held_ms") == 0
+    expect ann.post("{path}/resume", "").status() == 200
+    expect run(machine, path, finished).int_at("runs.1.charge_ms") == 0
   })
 }
 

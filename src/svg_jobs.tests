@@ -195,12 +195,17 @@ test "a file's own text is never saved, logged or followed" with scenarios {
   })
 }
 
-// The size of a red line of 9 mm and a styled square of 20 mm, or the refusal. Blue is skipped.
-fn styled_size(member: TestClient, css: Str, attributes: Str) -> Text {
-  content =
-    "<style>{css}</style><line stroke='red' x2='9'/><rect width='20' height='20' {attributes}/>"
+const short_line = `<line stroke="red" x2="9"/>`
+
+// The size of what's cut, or the refusal. Blue is skipped.
+fn size_of(member: TestClient, content: Str) -> Text {
   reply = upload(member, content, red_layer + `,{"color":"blue","skip":true}`)
   if reply.status() == 201 { reply.json_at("size_mm") } else { refusal(reply) }
+}
+
+// The same, for the short line and a styled square of 20 mm.
+fn styled_size(member: TestClient, css: Str, attributes: Str) -> Text {
+  size_of(member, "<style>{css}</style>{short_line}<rect width='20' height='20' {attributes}/>")
 }
 
 test "an odd style is cut as CSS says, or else is refused" with scenarios {
@@ -235,18 +240,41 @@ test "ordinary comments, fonts and editors' properties are taken" with scenarios
   })
 }
 
+test "a sheet may name its charset, in quotes" with scenarios {
+  with_ann(ann => {
+    blue = `class="a" stroke="blue"`
+    expect styled_size(ann, `@charset 'utf-8';.a{stroke:red}`, blue) == "[20,20]"
+    expect styled_size(ann, `@charset utf-8;.a{stroke:red}`, blue) == "422 unsupported"
+  })
+}
+
+test "an event handler is ignored, and so is animation inside a skipped shape" with scenarios {
+  with_ann(ann => {
+    for (rest, size) in [
+      (`stroke="red" onload="this.remove()">`, "[20,20]"),
+      (`stroke="blue"><set attributeName="stroke" to="red"/>`, "[9,0]"),
+      (`stroke="red"><set attributeName="stroke" to="blue"/>`, "422 unsupported"),
+    ] {
+      expect size_of(ann, "{short_line}<rect width='20' height='20' {rest}</rect>") == size
+    }
+  })
+}
+
 test "text that has no characters is ignored" with scenarios {
   with_ann(ann => {
-    cut = `<line stroke="red" x2="9"/>`
     for empty in [
       `<text id="text1"><tspan/></text>`,
       `<text xml:space="preserve"> <tspan x="1" y="1"> </tspan></text>`,
+      "<text>&#8203;</text>",
+      "<text><title>Ann</title></text>",
     ] {
-      quoted = upload(ann, cut + empty)
-      expect quoted.status() == 201 and quoted.json_at("size_mm") == "[9,0]"
+      expect size_of(ann, short_line + empty) == "[9,0]"
     }
 
-    expect refusal(upload(ann, cut + `<text id="text1"><tspan/><tspan>Ann</tspan></text>`))
+    flowed = upload(ann, short_line + `<flowRoot id="f"/>`)
+    expect flowed.status() == 422
+      and flowed.text_at("message") == `The flowRoot "f" isn't supported.`
+    expect refusal(upload(ann, short_line + `<text id="text1"><tspan/><tspan>Ann</tspan></text>`))
       == "422 unsupported"
   })
 }
@@ -258,5 +286,23 @@ test "a path may move away and back, but not so far that it would be cut in the 
     expect refusal(upload(ann, red_path(outline))) == "422 unsupported"
     expect segments_of(ann, upload(ann, red_path(outline.replace("1e16", "1e3"))))
       == [line(10.3, 50.0, 20.3, 50.0)]
+  })
+}
+
+fn moved_line(transform: Str) -> Text {
+  "<line id='a' stroke='red' x1='10' y1='50' x2='20' y2='50' transform='{transform}'/>"
+}
+
+test "a huge transform is refused for its size, unless it puts the shape off the page"
+    with scenarios {
+  with_ann(ann => {
+    expect size_of(ann, moved_line("rotate(720000000)")) == "[10,0]"
+    expect size_of(ann, moved_line("translate(1e12)")) == "422 off_page"
+    for transform in ["rotate(1080000000)", "translate(1e12) translate(-1e12)"] {
+      refused = upload(ann, moved_line(transform))
+      expect refusal(refused) == "422 unsupported"
+      expect refused.text_at("message")
+        == `The size of the numbers that place line "a" isn't supported.`
+    }
   })
 }

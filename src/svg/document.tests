@@ -143,6 +143,11 @@ test "a shape isn't cut where rounding may have moved it" {
   expect outcome(with_line("<line x2='1e15'/>")) == "off_page"
 }
 
+test "a path with huge numbers is refused for those, even if it ends off the page" {
+  outline = each("M0 0m1e12 0m-1e12 0h900", "M0 0A5 5 1080000000 0 1 900 0")
+  expect outcome(with_line("<path d='{outline}'/>")) == "unsupported"
+}
+
 test "ordinary numbers don't add up to too much, however many there are" {
   turned = "<g transform='rotate(45 100 50)'>".repeat(8000) + "<line x2='2'/>" + "</g>".repeat(8000)
   expect outcome(with_line(turned)) == "1 2"
@@ -153,6 +158,9 @@ test message_for {
   "<text id='label'>a</text>"                                       => `The text "label" isn't supported.`
   "<g id='a' mask='url(#m)'><rect id='b'/></g>"                     => `The rect "b" can't be cut: mask on g "a" isn't supported.`
   "<g clip-path='url(#c)'><rect stroke='url(#s)'/></g>"             => "The rect can't be cut: a gradient or pattern stroke on rect isn't supported."
+  "<text id='a' visibility='hidden'><g visibility='visible'>a</g></text>" => `The text "a" isn't supported.`
+  "<use id='a' visibility='hidden'/><g visibility='visible'/>"      => `The use "a" isn't supported.`
+  "<use visibility='hidden'/><image visibility='visible'/>"         => "The image isn't supported."
   "<line id='a' x2='201'/>"                                         => `The line "a" goes more than 0.1 mm off the page.`
   "<rect stroke='lime'/><rect stroke='none'/><rect stroke='#0f0'/>" => "These colors need a layer, or to be skipped: #00ff00, none."
 }
@@ -162,11 +170,14 @@ fn with_root(attributes: Str) -> Text {
 }
 
 test with_root {
-  ""                       => "25.4"
-  "xmlns='other'"          => "bad_svg"
-  "display='none'"         => "nothing_to_cut"
-  "transform='rotate(45)'" => "unsupported"
-  "style='width:2in'"      => "unsupported"
+  ""                                       => "25.4"
+  "xmlns='other'"                          => "bad_svg"
+  "display='none'"                         => "nothing_to_cut"
+  "transform='rotate(45)'"                 => "unsupported"
+  "transform='scale(1)'"                   => "25.4"
+  "transform='translate(1) translate(-1)'" => "unsupported"
+  "transform='rotate(1080000000)'"         => "unsupported"
+  "style='width:2in'"                      => "unsupported"
 }
 
 test "a file may cut 100 colors, from a longer list" {
