@@ -8,7 +8,8 @@ import ./outline { Shape }
 import ./page { Page }
 import ./pen { Pen }
 import ./refusal { broken, Refusal, unsupported }
-import ./transform { Transform }
+import ./rounding { Placement }
+import ./transform_list
 import ./xml { Element, Reader }
 
 // Each listed color's layer, in the order that they're cut, or none if it's skipped.
@@ -44,7 +45,7 @@ type Walk {
 // What an element passes on to those inside it.
 type Context {
   look: Look,
-  to_machine: Transform,
+  to_machine: Placement,
   text: Text? = none,  // the label of the text that it's part of
 }
 
@@ -84,12 +85,12 @@ fn Walk.visit(edit self, element: Element, parent: Context, is_root: Bool) -> Co
   shape = Shape.from_name(element.name)
   if shape is not none and not look.is_visible { return none }
 
-  own = transform.parse(element.attributes.get("transform") else "")
+  own = transform_list.parse(element.attributes.get("transform") else "")
     else fail broken("The transform of {element.label()}")
   if own.flattens() and look.is_supported() { return none }
 
   // Programs disagree about what a root's transform means.
-  if is_root and own != Transform {} { look.obstruct("a transform on the root") }
+  if is_root and own != Placement() { look.obstruct("a transform on the root") }
   to_machine = parent.to_machine.after(own)
 
   if shape is some(kind) {
@@ -125,29 +126,19 @@ fn Walk.cut(edit self, shape: Shape, element: Element, context: Context) -> Bool
   context.look.check_supported(element)
   var pen = Pen(@page.size, max_segments - @segment_count)
   outline.trace(shape, element, @page.viewport, piece => {
-    // This comes first, since rounding may also have moved the piece off the page.
-    if not context.to_machine.is_precise_for(piece.reach) { fail imprecise(element) }
-
-    pen.draw(piece.transformed(context.to_machine)) catch Refusal { reason: :off_page, .. } {
-      fail Refusal {
-        reason: :off_page,
-        message: "The {element.label()} goes more than 0.1 mm off the page.",
+    context.to_machine.place(piece, element, placed => {
+      pen.draw(placed) catch Refusal { reason: :off_page, .. } {
+        fail Refusal {
+          reason: :off_page,
+          message: "The {element.label()} goes more than 0.1 mm off the page.",
+        }
       }
-    }
-
-    if not context.to_machine.is_precise_at(piece.from)
-        or not context.to_machine.is_precise_at(piece.to) {
-      fail imprecise(element)
-    }
+    })
   })
 
   @segment_count += pen.segments.size
   layer.segments.extend(pen.segments)
   true
-}
-
-fn imprecise(element: Element) -> Refusal {
-  unsupported("The size of the numbers that place {element.label()}")
 }
 
 fn Walk.into_layers(take self) -> List<Layer> {

@@ -1,8 +1,9 @@
 // Each shape's outline, which starts and runs as SVG 2's equivalent path does.
 import ../drawing { Vector }
 import ./numbers { parse_length }
+import ./path_arc { arc, ArcOptions }
 import ./path_data { BrokenPath, trace_path, trace_points }
-import ./piece { arc, ArcOptions, ellipse, line, Piece }
+import ./piece { ellipse, line, Piece }
 import ./refusal { broken, Refusal, unsupported }
 import ./xml { Element }
 

@@ -2,13 +2,14 @@
 import ../drawing { Vector }
 import ./numbers { mm_per_px, parse_length, parse_numbers }
 import ./refusal { broken, Refusal }
+import ./rounding { Placement }
 import ./transform { Transform }
 import ./xml { Element }
 
 pub data Page {
   size: Vector,      // in mm
   viewport: Vector,  // in the file's units. Percentages are of this.
-  to_machine: Transform,
+  to_machine: Placement,
 }
 
 pub fn Page.of(root: Element) -> Page {
@@ -16,7 +17,7 @@ pub fn Page.of(root: Element) -> Page {
   size = size_px.times(mm_per_px)
 
   // A file's y runs down from the top of the page, and the machine's runs up from the bottom.
-  from_px = Transform { a: mm_per_px, d: -mm_per_px, f: size.y }
+  from_px = Placement(Transform { a: mm_per_px, d: -mm_per_px, f: size.y })
   view_box = root.attributes.get("viewBox")
     else return Page { size, viewport: size_px, to_machine: from_px }
 
@@ -26,7 +27,8 @@ pub fn Page.of(root: Element) -> Page {
   fitted = fit(viewport, size_px, root.attributes.get("preserveAspectRatio") else "xMidYMid")
     else fail broken("The preserveAspectRatio")
 
-  Page { size, viewport, to_machine: from_px.after(fitted).after(Transform { e: -x, f: -y }) }
+  to_machine = from_px.after(Placement(fitted)).after(Placement(Transform { e: -x, f: -y }))
+  Page { size, viewport, to_machine }
 }
 
 // In px.

@@ -5,14 +5,14 @@ fn page_with(attributes: Str) -> Page { Page.of(element_in("<svg {attributes}/>"
 test "with no viewBox, a unit is a 96th of an inch, from the top left" {
   page = page_with("width='4in' height='192'")
   expect shown(page.size) == "101.6,50.8" and shown(page.viewport) == "384,192"
-  expect shown(page.to_machine.point(Vector { x: 96.0, y: 0.0 })) == "25.4,50.8"
+  expect shown(page.to_machine.transform.point(Vector { x: 96.0, y: 0.0 })) == "25.4,50.8"
 }
 
 // Where the top left and bottom right of a viewBox fall on a page of 100 by 100 mm.
 fn corners(rule: Str) -> Text {
   page = page_with("width='100mm' height='10cm' viewBox='10,5 50 25' {rule}")
   [Vector { x: 10.0, y: 5.0 }, Vector { x: 60.0, y: 30.0 }]
-    .map(corner => shown(page.to_machine.point(corner)))
+    .map(corner => shown(page.to_machine.transform.point(corner)))
     .join(" ")
 }
 

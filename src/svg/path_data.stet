@@ -2,7 +2,8 @@
 import scan { Scanner }
 import ../drawing { Vector }
 import ./numbers { read_number, skip_separator }
-import ./piece { arc, ArcOptions, line, Piece }
+import ./path_arc { arc, ArcOptions }
+import ./piece { line, Piece }
 import ./refusal { Refusal }
 
 pub data BrokenPath {}
@@ -16,7 +17,7 @@ type Reader {
   input: Scanner,
   place: Vector = origin,
   subpath_start: Vector = origin,
-  reach: F64 = 0.0,  // the total size of the places that relative commands have gone on from
+  detour: F64 = 0.0,  // See rounding.stet.
   handle: Handle = :absent,
   is_after_comma: Bool = false,  // Only a number may come next.
 }
@@ -63,9 +64,9 @@ fn Reader.command(edit self) -> u8? {
 
 // Reads one command's numbers. A move has no piece.
 fn Reader.follow(edit self, command: u8) -> Piece? {
-  (from, reach) = (@place, @reach)
+  (from, detour) = (@place, @detour)
   base = if command is 'a'..='z' { from } else { origin }
-  @reach += base.length()
+  @detour += base.length()
   handle = replace(edit @handle, :absent)
   piece = match command.lower_ascii() {
     'm' => {
@@ -89,16 +90,14 @@ fn Reader.follow(edit self, command: u8) -> Piece? {
         is_clockwise: @flag(),
       }
 
-      // An arc back to its own start is left out, and rounding mustn't turn it into a circle.
-      to = @point(base)
-      is_back = command == 'A' and from.distance_to(to) <= 2.0 * F64.epsilon() * reach
-      if is_back { line(from, to) } else { arc(from, to, options) }
+      // A relative arc's end is measured from its start, so no detour comes between them.
+      arc(from, @point(base), options, detour_between: if command == 'A' { detour } else { 0.0 })
     }
     else => fail BrokenPath {}
   }
 
   @place = piece.to
-  Piece { ..piece, reach: piece.reach + reach }
+  Piece { ..piece, detour }
 }
 
 fn Reader.cubic(edit self, first: Vector, base: Vector) -> Piece {

@@ -1,7 +1,10 @@
+import ../drawing { Vector }
 import ./samples { shown }
 
 // Where a transform takes (1, 2).
-fn moved_by(text: Str) -> Text? { shown((try parse(text)).point(Vector { x: 1.0, y: 2.0 })) }
+fn moved_by(text: Str) -> Text? {
+  shown((try parse(text)).transform.point(Vector { x: 1.0, y: 2.0 }))
+}
 
 test moved_by {
   ""                              => "1,2"
