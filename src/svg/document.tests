@@ -4,8 +4,8 @@ import ./samples { blue, empty_layer, file_with, red_palette }
 fn usual_palette() -> Palette { red_palette(also_cut: [blue], skipped: [:rgb(0x808080)]) }
 
 // Each layer's lines by their lengths, or else the refusal's code.
-fn outcome(text: Str) -> Text {
-  layers = convert(text, usual_palette()) catch e { return e.reason.name }
+fn outcome(file: Str) -> Text {
+  layers = convert(file, usual_palette()) catch e { return e.reason.name }
   layers.map(layer => layer.segments.map(segment => "{segment.length()}").join(" ")).join(" | ")
 }
 

@@ -32,6 +32,11 @@ pub fn trace(shape: Shape, element: Element, viewport: Vector, draw: fn(Piece) f
   }
 }
 
+// A shape that isn't cut may be unsupported, but it may not be broken.
+pub fn check_unbroken(shape: Shape, element: Element, viewport: Vector) {
+  trace(shape, element, viewport, _ => {}) catch Refusal { reason: :unsupported, .. } {}
+}
+
 fn has_area(size: Vector) -> Bool { size.x > 0.0 and size.y > 0.0 }
 
 // Clockwise on the page, from the left end of its top side.

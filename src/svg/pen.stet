@@ -5,6 +5,7 @@ import ../drawing { Arc, Coordinate, Degrees, Line, max_segments, Point, Radius,
 import ../pricing { shortest_segment }
 import ./piece { Bend, Piece }
 import ./refusal { Refusal }
+import ./xml { Element }
 
 // A cut has to be within 0.05 mm of what was drawn. These three errors add up to less.
 const curve_tolerance = 0.04     // between a curve and its lines
@@ -15,8 +16,9 @@ const longest_gap = 0.005        // where pieces were dropped
 const margin = 0.1 + 1e-9
 
 pub type Pen {
-  page: Vector,  // its size
-  room: Int,     // for segments
+  shape: read Element,  // for a refusal to name
+  page: Vector,         // its size
+  room: Int,            // for segments
   pub readonly segments: List<Segment> = [],
   gap: Gap? = none,
 }
@@ -24,7 +26,7 @@ pub type Pen {
 // The pieces that have been dropped since the last segment, each starting where the last one ended.
 type Gap { from: Vector, to: Vector }
 
-pub fn Pen.new(page: Vector, room: Int) -> Pen { Pen { page, room } }
+pub fn Pen.new(shape: Element, page: Vector, room: Int) -> Pen { Pen { shape, page, room } }
 
 pub fn Pen.draw(edit self, piece: Piece) {
   if piece.course is :elliptical(bend) and as_arc(piece.from, bend) is some(arc) {
@@ -32,7 +34,7 @@ pub fn Pen.draw(edit self, piece: Piece) {
   }
 
   // A curve that needs more lines than this is kilometers long.
-  count = lines_needed(piece).to_int(1, 1_000_000) else fail off_page()
+  count = lines_needed(piece).to_int(1, 1_000_000) else fail @off_page()
   var from = piece.from
   for i in 1..=count {
     to = if i == count { piece.to } else { piece.at(F64(i) / F64(count)) }
@@ -51,14 +53,14 @@ fn Pen.draw_line(edit self, from: Vector, to: Vector) {
 }
 
 fn Pen.add_line(edit self, from: Vector, to: Vector) {
-  if not @is_on_page(from) or not @is_on_page(to) { fail off_page() }
+  if not @is_on_page(from) or not @is_on_page(to) { fail @off_page() }
   too_far = Refusal { reason: :bad_request, message: "Coordinates go up to 10 m." }
   @add(:line(Line { from: as_point(from) else fail too_far, to: as_point(to) else fail too_far }))
 }
 
 fn Pen.add(edit self, segment: Segment) {
   bounds = segment.bounds()
-  if not @is_on_page(bounds.low) or not @is_on_page(bounds.high) { fail off_page() }
+  if not @is_on_page(bounds.low) or not @is_on_page(bounds.high) { fail @off_page() }
   if @segments.size >= @room {
     fail Refusal { reason: :too_many_segments, message: "A job may have {max_segments} segments." }
   }
@@ -71,8 +73,8 @@ fn Pen.is_on_page(self, point: Vector) -> Bool {
   -margin <= point.x <= @page.x + margin and -margin <= point.y <= @page.y + margin
 }
 
-fn off_page() -> Refusal {
-  Refusal { reason: :off_page, message: "A cut is more than 0.1 mm outside the page." }
+fn Pen.off_page(self) -> Refusal {
+  Refusal { reason: :off_page, message: "The {@shape.label()} goes more than 0.1 mm off the page." }
 }
 
 // Returns none unless the bend is circular, and is within an arc's limits.

@@ -1,12 +1,13 @@
 import ../shapes { arc, line }
 import ./path_data { trace_path }
 import ./piece { ellipse }
-import ./samples { distance_to_cut }
+import ./samples { distance_to_cut, element_in }
 
 const sheet = Vector { x: 200.0, y: 100.0 }
 
 fn drawn(path: Str, page: Vector = sheet, room: Int = 50_000) -> List<Segment> {
-  var pen = Pen(page, room)
+  shape = element_in("<path/>")
+  var pen = Pen(shape, page, room)
   trace_path(path, piece => pen.draw(piece))
   pen.segments
 }
@@ -81,7 +82,8 @@ test "a pen stops when there's no room for another segment" {
 }
 
 test "an ellipse's lines reach its ends" {
-  var pen = Pen(sheet, 1000)
+  shape = element_in("<ellipse/>")
+  var pen = Pen(shape, sheet, 1000)
   pen.draw(ellipse(Vector { x: 100.0, y: 50.0 }, Vector { x: 40.0, y: 20.0 }))
   expect distance_to_cut(Vector { x: 100.0, y: each(30.0, 70.0) }, pen.segments) < 1e-6
 }
