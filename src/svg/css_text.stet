@@ -1,10 +1,10 @@
 // Simplifies CSS so that it can be split at its punctuation, or finds that it can't safely be.
 import scan { Scanner }
+import ./white_space { spaces }
 
 // CSS that isn't followed, and might have meant anything for any shape.
 pub data OddCss { what: Text }
 
-const spaces = ascii_set(" \t\r\n")
 const marks = ascii_set("\"'/\\()[]\{}")
 const string_marks = ascii_set("\"'\\\r\n")
 const url_marks = ascii_set("\"'\\([]\{}")
@@ -41,6 +41,12 @@ pub fn simplify(css: Str) -> Text {
 
     text.push_char(mark)
   }
+}
+
+// Returns what follows a `@charset` rule at the start of some simplified CSS. The charset's name
+// was a string, so only its quotes are left.
+pub fn strip_charset(simplified: Str) -> Str? {
+  simplified.strip_prefix(`@charset "";`) else simplified.strip_prefix("@charset '';")
 }
 
 fn skip_string(edit input: Scanner, quote: Char) {

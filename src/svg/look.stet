@@ -1,6 +1,7 @@
 // How an element appears, given its own style and those of the elements around it.
 import ./color { Color }
-import ./css { Property, Style }
+import ./css { Style }
+import ./properties { Property }
 import ./refusal { unsupported }
 import ./xml { Element }
 

@@ -1,7 +1,7 @@
 // Reads the numbers and lengths in an attribute.
 import scan { Scanner }
+import ./white_space { spaces }
 
-const spaces = ascii_set(" \t\r\n")
 const digits = ascii_set("0123456789")
 const signs = ascii_set("+-")
 

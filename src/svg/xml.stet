@@ -2,6 +2,7 @@
 // nothing that the file refers to.
 import scan { Scanner }
 import ./refusal { excerpt, Refusal, too_complex, unsupported }
+import ./white_space { spaces }
 
 // These bound the reader's memory. An editor's files come nowhere near them.
 const max_depth_of_elements = 10_000
@@ -36,7 +37,6 @@ pub type Reader {
   bindings: List<Binding> = [],
 }
 
-const spaces = ascii_set(" \t\r\n")
 const markup_ends = ascii_set("\"'[>")
 
 pub fn Reader.new(text: Str) -> Reader {
