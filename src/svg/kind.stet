@@ -12,18 +12,19 @@ pub type Kind =
   | other
 
 pub fn Kind.of(element: Element) -> Kind {
-  if element.namespace is not :svg { return :never_drawn }
-  if Shape.from_name(element.name) is some(shape) { :shape(shape) } else { named(element.name) }
+  if element.namespace is :svg { named(element.name) } else { :never_drawn }
 }
 
-table named(name: Str) -> Kind {
-  "g"                             => :group
-  "a"                             => :link
-  "text" or "tspan" or "textPath" => :text
-  "use"                           => :clone
-  "defs" or "symbol" or "style" or "title" or "desc" or "metadata" or "view" => :never_drawn
-  "clipPath" or "mask" or "marker" or "filter" or "pattern" or "hatch" => :never_drawn
-  "linearGradient" or "radialGradient" or "meshgradient" or "solidcolor" => :never_drawn
-  "font" or "font-face" or "color-profile" or "cursor" => :never_drawn
-  else                            => :other
+fn named(name: Str) -> Kind {
+  match name {
+    "g" => :group
+    "a" => :link
+    "text" | "tspan" | "textPath" => :text
+    "use" => :clone
+    "defs" | "symbol" | "style" | "title" | "desc" | "metadata" | "view" => :never_drawn
+    "clipPath" | "mask" | "marker" | "filter" | "pattern" | "hatch" => :never_drawn
+    "linearGradient" | "radialGradient" | "meshgradient" | "solidcolor" => :never_drawn
+    "font" | "font-face" | "color-profile" | "cursor" => :never_drawn
+    else => if Shape.from_name(name) is some(shape) { :shape(shape) } else { :other }
+  }
 }

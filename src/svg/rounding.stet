@@ -43,7 +43,7 @@ pub fn Placement.new(transform: Transform = Transform {}, degrees: F64 = 0.0) ->
 fn is_huge(degrees: F64) -> Bool { degrees.abs() > max_degrees }
 
 // The placement that applies `inner` and then this one.
-pub fn Placement.after(self, inner: Placement) -> Placement {
+pub inline fn Placement.after(self, inner: Placement) -> Placement {
   transform = @transform.after(inner.transform)
   stretch = @stretch()
   Placement {
