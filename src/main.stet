@@ -21,6 +21,7 @@ import ./machine_keys
 import ./machine_settings
 import ./materials
 import ./privacy
+import ./quotes
 import ./runs
 import ./state { database }
 import ./svg_jobs
@@ -37,7 +38,9 @@ fn add_routes(edit router: http.Router<Text>) {
   machine_keys.add_routes(edit router)
   machine_settings.add_routes(edit router)
   materials.add_routes(edit router)
+  quotes.add_routes(edit router)
   runs.add_routes(edit router)
+  svg_jobs.add_routes(edit router)
   expiry.add_task(edit router)
   router.health("/healthz", () => true)
 }

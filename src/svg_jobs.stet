@@ -7,15 +7,17 @@ import server/http { Request, Response, SignedIn }
 import server/verbs { Verbs }
 import ./allowances
 import ./drawing { Layer, Passes, Power, Speed, Vector }
-import ./jobs { JobName, NewJob }
 import ./materials { MaterialName }
+import ./quotes { JobName, NewJob, whole_drawing }
 import ./state { database }
 import ./svg/color
 import ./svg/document { Palette }
 import ./svg/refusal { Refusal }
 
 pub fn add_routes(edit router: http.Router<Text>) {
-  router.with_errors(show_refusal, group => group.write("POST /jobs/svg", submit))
+  router.with(whole_drawing, group => {
+    group.with_errors(show_refusal, inner => inner.write("POST /jobs/svg", submit))
+  })
 }
 
 // What to do with the shapes of one color.
@@ -37,7 +39,7 @@ fn submit(caller: SignedIn<Text>, request: Request, body: http.Later<NewSvgJob>)
     fail error.unavailable("too many files are waiting")
   }
 
-  jobs.quote(caller, request, job, size_mm: (size.x.round_to(3), size.y.round_to(3)))
+  quotes.quote(caller, request, job, size_mm: (size.x.round_to(3), size.y.round_to(3)))
 }
 
 // Also returns the size of what's cut.
