@@ -1,5 +1,5 @@
-// Signing up, logging in and out, changing passwords, appointing stewards, and shutting accounts
-// out.
+// Signing up, logging in and out, changing passwords, listing accounts, appointing stewards, and
+// shutting accounts out.
 import error
 import json { Json }
 import server/account
@@ -9,10 +9,12 @@ import server/verbs { Verbs }
 import ./access
 import ./jobs
 import ./machine_keys
-import ./state { database }
+import ./paging { Wanted }
+import ./state { database, Minutes }
 
 pub fn add_routes(edit router: http.Router<Text>) {
   router.write("POST /logout", log_out)
+  router.read("GET /members", list_members)
   router.write("PUT /members/:id/role", set_role)
   router.write("PUT /members/:id/access", set_access)
 
@@ -49,6 +51,37 @@ fn change_password(caller: SignedIn<Text>, request: Request, form: NewPassword) 
     database,
     (_, member) => member.to_response(),
   )
+}
+
+data MemberView {
+  id: Text,
+  name: Text,
+  is_steward: Bool,
+  shut_out: Bool,
+  monthly_minutes: Minutes?,
+  open_jobs: Int,
+  open_segments: Int,
+}
+
+data MemberPage { members: List<MemberView>, next: Text? }
+MemberView is Json { writes_null = true }
+MemberPage is Json { writes_null = true }
+
+fn list_members(_: Staff<Text>, request: Request, wanted: Wanted) -> MemberPage {
+  page = database.members().list(wanted.from, wanted.limit)
+  database.read(request, state => {
+    members = page.items.map(member => MemberView {
+      id: member.id,
+      name: member.name,
+      is_steward: access.is_steward(member.role),
+      shut_out: member.disabled,
+      monthly_minutes: state.allowances.get(member.id)?.monthly_minutes,
+      open_jobs: state.open_job_count(member.id),
+      open_segments: state.open_segment_count(member.id),
+    })
+
+    MemberPage { members, next: page.next }
+  })
 }
 
 data NewRole is Json { is_steward: Bool }

@@ -9,6 +9,39 @@ import ./workshop {
 const shut_out = `{"shut_out":true}`
 const let_in = `{"shut_out":false}`
 
+test "a steward pages through the members" with scenarios {
+  with_server(() => {
+    (sam, _) = (workshop.log_in("sam"), sign_up("ann"))
+    first = sam.get("/members?limit=1")
+    expect first.text_at("members.0.name") == "sam" and first.int_at("members.size") == 1
+
+    second = sam.get("/members?limit=1&from={first.text_at("next")}")
+    expect second.text_at("members.0.name") == "ann" and second.json_at("next") == "null"
+    expect second.json_at("members.0.monthly_minutes") == "null"
+  })
+}
+
+test "a steward sees how many open jobs and segments each account has" with scenarios {
+  with_server(() => {
+    (ann, machine) = (enroll("ann", 120), new_machine())
+    second_line = `{"type":"line","from":[100,0],"to":[100,9]}`
+    _ = quoted_job(ann, quick_strip.replace("[100,0]}", "[100,0]},{second_line}"))
+    _ = accepted_job(ann)
+    _ = machine.post("{accepted_job(ann)}/start", "")
+    _ = run(machine, accepted_job(ann), ended("stopped", 0, 50))
+
+    // These two are over.
+    _ = run(machine, accepted_job(ann), finished)
+    _ = ann.post("{accepted_job(ann)}/cancel", "")
+
+    listed = workshop.log_in("sam").get("/members")
+    expect listed.int_at("members.0.open_jobs") == 0
+    expect listed.int_at("members.0.open_segments") == 0
+    expect listed.int_at("members.1.open_jobs") == 4
+    expect listed.int_at("members.1.open_segments") == 5
+  })
+}
+
 test "a steward appoints others, and only the head steward dismisses them" with scenarios {
   with_server(() => {
     (sam, ann, bo) = (workshop.log_in("sam"), sign_up("ann"), sign_up("bo"))

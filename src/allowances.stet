@@ -4,14 +4,11 @@ import json { Json }
 import time
 import server/http { Request, Response, SignedIn, Staff }
 import server/verbs { Verbs }
-import ./access
 import ./job { month_of }
-import ./paging { Wanted }
 import ./state { Allowance, database, Minutes, State }
 
 pub fn add_routes(edit router: http.Router<Text>) {
   router.read("GET /allowance", show)
-  router.read("GET /members", list_members)
   router.write("PUT /members/:id/allowance", set_allowance)
 }
 
@@ -50,37 +47,6 @@ fn show(caller: SignedIn<Text>, request: Request) -> Balance {
 
 fn not_enrolled() -> error.Error {
   error.new(403, "Ask a steward for an allowance first.", code: "not_enrolled")
-}
-
-data MemberView {
-  id: Text,
-  name: Text,
-  is_steward: Bool,
-  shut_out: Bool,
-  monthly_minutes: Minutes?,
-  open_jobs: Int,
-  open_segments: Int,
-}
-
-data MemberPage { members: List<MemberView>, next: Text? }
-MemberView is Json { writes_null = true }
-MemberPage is Json { writes_null = true }
-
-fn list_members(_: Staff<Text>, request: Request, wanted: Wanted) -> MemberPage {
-  page = database.members().list(wanted.from, wanted.limit)
-  database.read(request, state => {
-    members = page.items.map(member => MemberView {
-      id: member.id,
-      name: member.name,
-      is_steward: access.is_steward(member.role),
-      shut_out: member.disabled,
-      monthly_minutes: state.allowances.get(member.id)?.monthly_minutes,
-      open_jobs: state.open_job_count(member.id),
-      open_segments: state.open_segment_count(member.id),
-    })
-
-    MemberPage { members, next: page.next }
-  })
 }
 
 data NewAllowance is Json { monthly_minutes: Minutes }

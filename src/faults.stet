@@ -2,7 +2,7 @@
 import server/http { Request, Response, SignedIn, Staff }
 import server/verbs { Verbs }
 import ./access
-import ./job_view { JobPage, view_of }
+import ./job_view { JobPage, page_of, view_of }
 import ./paging { Wanted }
 import ./state { database }
 
@@ -16,12 +16,7 @@ fn list(caller: SignedIn<Text>, request: Request, wanted: Wanted) -> JobPage {
   database.read(request, state => {
     viewer = access.viewer_for(caller)
     viewer.permit(:forgive)
-    rows = state.jobs.all_by(it => it.forgivable).reversed()
-    page = rows.page(wanted.from, wanted.limit, (id, stored) => {
-      view_of(try access.read_entry(viewer, id, stored))
-    })
-
-    JobPage { jobs: page.items, next: page.next }
+    page_of(state.jobs.all_by(it => it.forgivable).reversed(), viewer, wanted)
   })
 }
 

@@ -1,8 +1,11 @@
-// A job as the API shows it.
+// A job, and a page of jobs, as the API shows them.
 import json { Json }
-import ./access { Entry }
-import ./job { Report, Reporter, Run, Status }
+import server/private_rows { Private }
+import server/store
+import ./access { Entry, Viewer }
+import ./job { Job, Report, Reporter, Run, Status }
 import ./meter { Position, Quote }
+import ./paging { Wanted }
 
 pub data RunView {
   number: Int,
@@ -33,6 +36,18 @@ pub JobView is Json
 
 pub data JobPage { jobs: List<JobView>, next: Text? }
 pub JobPage is Json { writes_null = true }
+
+// Jobs in the order of one of their indexes.
+pub type JobRows = store.Iter<Text, Private<Job>, store.InMemory, store.ByIndex<Text>>
+
+// Leaves out any job that the viewer may not see.
+pub fn page_of(take rows: JobRows, viewer: Viewer, wanted: Wanted) -> JobPage {
+  page = rows.page(wanted.from, wanted.limit, (id, stored) => {
+    view_of(try access.read_entry(viewer, id, stored))
+  })
+
+  JobPage { jobs: page.items, next: page.next }
+}
 
 pub fn view_of(entry: Entry) -> JobView {
   job = entry.job

@@ -7,7 +7,7 @@ import ./access
 import ./allowances
 import ./drawing { Layer }
 import ./job { bad_layer }
-import ./job_view { JobPage, JobView, view_of }
+import ./job_view { JobPage, JobView, page_of, view_of }
 import ./machine_keys { open_to_machine }
 import ./materials
 import ./meter { cost_only_grows }
@@ -100,12 +100,7 @@ pub fn cancel_waiting(edit state: State, tx: Tx, member: Str) {
 fn list(caller: SignedIn<Text>, request: Request, wanted: Wanted) -> JobPage {
   database.read(request, state => {
     viewer = access.viewer_for(caller)
-    rows = state.jobs.all_with_key(it => it.member, caller.id).reversed()
-    page = rows.page(wanted.from, wanted.limit, (id, stored) => {
-      view_of(try access.read_entry(viewer, id, stored))
-    })
-
-    JobPage { jobs: page.items, next: page.next }
+    page_of(state.jobs.all_with_key(it => it.member, caller.id).reversed(), viewer, wanted)
   })
 }
 

@@ -4,7 +4,7 @@ import server/http { Request, Response, SignedIn }
 import server/verbs { Verbs }
 import ./access
 import ./job { Report }
-import ./job_view { JobPage, view_of }
+import ./job_view { JobPage, page_of, view_of }
 import ./machine_keys
 import ./materials
 import ./paging { Wanted }
@@ -23,12 +23,7 @@ fn show_queue(caller: SignedIn<Text>, request: Request, wanted: Wanted) -> JobPa
   database.read(request, state => {
     viewer = access.viewer_for(caller)
     viewer.permit(:see_queue)
-    rows = state.jobs.all_by(it => it.queue)
-    page = rows.page(wanted.from, wanted.limit, (id, stored) => {
-      view_of(try access.read_entry(viewer, id, stored))
-    })
-
-    JobPage { jobs: page.items, next: page.next }
+    page_of(state.jobs.all_by(it => it.queue), viewer, wanted)
   })
 }
 
