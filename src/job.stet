@@ -3,8 +3,9 @@ import error
 import json { Json }
 import time
 import server/store
-import ./drawing { Layer, Power }
+import ./drawing { Power }
 import ./meter { Meter, Position, Quote }
+import ./plan { Plan }
 
 // An open job may still be cut. A job that holds time has the rest of its quote set aside
 // from the allowance.
@@ -75,22 +76,6 @@ pub type Job {
   claim every method { @quote == old @quote }
 
 pub Job is store.Row, Equal
-
-// The large part of a job, which is stored apart from it. The meter is saved, and not worked out
-// again, so that neither new settings nor a new release can change what a job costs.
-pub data Plan { layers: List<Layer>, meter: Meter }
-
-// A list that's read from the disk may have room for twice its items, and a copy has none to spare.
-// So a plan is copied as it's loaded, or a server could need twice the memory once it's restarted.
-pub Plan is StandIn {
-  fn stand_in(self) -> SavedPlan { SavedPlan { layers: @layers, meter: @meter } }
-
-  fn from_stand_in(take saved: SavedPlan) -> Plan? {
-    Plan { layers: copy saved.layers, meter: copy saved.meter }
-  }
-}
-
-pub data SavedPlan { layers: List<Layer>, meter: Meter }
 
 pub fn Job.new(name: Str, material: Str, plan: Plan, now: Moment) -> Job {
   require not plan.layers.is_empty()

@@ -1,3 +1,4 @@
+import ./drawing { Layer }
 import ./meter { Along }
 import ./pricing { Settings }
 import ./shapes { line }

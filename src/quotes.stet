@@ -10,9 +10,10 @@ import server/verbs { Verbs }
 import ./access { Entry }
 import ./allowances { Balance }
 import ./drawing { Layer, max_layers, max_segments }
-import ./job { Job, Plan }
+import ./job { Job }
 import ./job_view { JobView, view_of }
 import ./materials { MaterialName }
+import ./plan { Plan }
 import ./pricing { NoLength, Settings }
 import ./state { database }
 

@@ -7,8 +7,9 @@ import server/saved_state { Tx }
 import server/store
 import ./access
 import ./drawing { Power }
-import ./job { Job, month_of, Plan, Run, Status }
+import ./job { Job, month_of, Run, Status }
 import ./meter { Meter, Position }
+import ./plan { Plan }
 import ./pricing { Settings }
 
 pub data Material { max_power: Power }
