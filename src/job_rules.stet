@@ -1,5 +1,8 @@
 // The tests that `State.rules` makes of a job. They read any member's job. They repeat the routes'
 // tests on purpose, so that one slip can't change both.
+//
+// `was` is a row before a change and `new` is that row after it. Either is none if there's no such
+// row. `now` is always the time.
 part of state
 
 fn job_in(row: Private<Job>?) -> Job? {
@@ -11,26 +14,26 @@ fn plan_in(stored: Private<Plan>) -> read Plan? { stored.read(private_rows.read_
 
 fn State.has_open_job(self, id: Str) -> Bool { job_in(@jobs.get(id))?.status.is_open == true }
 
-fn keeps_quote(was: Private<Job>?, now: Private<Job>?) -> Bool {
+fn keeps_quote(was: Private<Job>?, new: Private<Job>?) -> Bool {
   earlier = job_in(was) else return true
-  later = job_in(now) else return false
-  was?.owner == now?.owner
+  later = job_in(new) else return false
+  was?.owner == new?.owner
     and earlier.quote == later.quote
     and earlier.quoted_at == later.quoted_at
     and earlier.material == later.material
     and earlier.power == later.power
 }
 
-fn becomes(was: Private<Job>?, now: Private<Job>?, status: Status) -> Bool {
-  job_in(now)?.status == status and job_in(was)?.status != status
+fn becomes(was: Private<Job>?, new: Private<Job>?, status: Status) -> Bool {
+  job_in(new)?.status == status and job_in(was)?.status != status
 }
 
-fn goes_ahead(was: Private<Job>?, now: Private<Job>?) -> Bool {
-  becomes(was, now, :quoted) or becomes(was, now, :accepted) or becomes(was, now, :running)
+fn goes_ahead(was: Private<Job>?, new: Private<Job>?) -> Bool {
+  becomes(was, new, :quoted) or becomes(was, new, :accepted) or becomes(was, new, :running)
 }
 
-fn is_time_up(row: Private<Job>?, moment: Moment) -> Bool {
-  job_in(row) is some(job) and moment >= job.quoted_at + 168h
+fn is_time_up(row: Private<Job>?, now: Moment) -> Bool {
+  job_in(row) is some(job) and now >= job.quoted_at + 168h
 }
 
 table may_move(from: Status, to: Status) -> Bool {
@@ -42,8 +45,8 @@ table may_move(from: Status, to: Status) -> Bool {
 }
 
 // A job begins as a quote. It gains a run when it stops running, and at no other time.
-fn takes_one_step(was: Private<Job>?, now: Private<Job>?) -> Bool {
-  later = job_in(now) else return true
+fn takes_one_step(was: Private<Job>?, new: Private<Job>?) -> Bool {
+  later = job_in(new) else return true
   earlier = job_in(was) else return later.status is :quoted and later.runs.is_empty()
   new_runs = if earlier.status is :running and later.status is not :running { 1 } else { 0 }
   (later.status == earlier.status or may_move(earlier.status, later.status))
@@ -74,14 +77,14 @@ fn State.allows_power(self, row: Private<Job>?) -> Bool {
 
 fn run_count(row: Private<Job>?) -> Int { job_in(row)?.runs.size else 0 }
 
-fn has_same_runs(was: Private<Job>?, now: Private<Job>?) -> Bool {
-  job_in(was) is some(earlier) and job_in(now) is some(later) and earlier.runs == later.runs
+fn has_same_runs(was: Private<Job>?, new: Private<Job>?) -> Bool {
+  job_in(was) is some(earlier) and job_in(new) is some(later) and earlier.runs == later.runs
 }
 
 // An ended run stays as it was, apart from being forgiven.
-fn keeps_its_past(was: Private<Job>?, now: Private<Job>?) -> Bool {
+fn keeps_its_past(was: Private<Job>?, new: Private<Job>?) -> Bool {
   earlier = job_in(was) else return true
-  later = job_in(now) else return false
+  later = job_in(new) else return false
   earlier.reached <= later.reached and begins_with(later.runs, earlier.runs)
 }
 
@@ -91,9 +94,9 @@ fn begins_with(runs: [Run], earlier: [Run]) -> Bool {
   earlier.size <= runs.size and every i, run in earlier { is_same_run(run, runs[i]) }
 }
 
-fn is_same_run(was: Run, now: Run) -> Bool {
+fn is_same_run(was: Run, new: Run) -> Bool {
   // A new field won't compile until it's listed here.
-  Run { report, ended_at, charge_ms, forgiven_by: _, reported_by } = now
+  Run { report, ended_at, charge_ms, forgiven_by: _, reported_by } = new
   was.report == report
     and was.ended_at == ended_at
     and was.charge_ms == charge_ms
@@ -101,8 +104,8 @@ fn is_same_run(was: Run, now: Run) -> Bool {
 }
 
 // A new run names whoever is making the change.
-fn names_its_reporter(was: Private<Job>?, now: Private<Job>?, user_id: Str) -> Bool {
-  later = job_in(now) else return true
+fn names_its_reporter(was: Private<Job>?, new: Private<Job>?, user_id: Str) -> Bool {
+  later = job_in(new) else return true
   run = later.runs.get(run_count(was)) else return true
   match run.reported_by {
     some(:machine) => access.is_machine(user_id)
@@ -113,9 +116,9 @@ fn names_its_reporter(was: Private<Job>?, now: Private<Job>?, user_id: Str) -> B
 
 // Without a new run, a job moves along its path only as it resumes, and to the start of one of its
 // later layers.
-fn State.skips_only_on_resuming(self, id: Str, was: Private<Job>?, now: Private<Job>?) -> Bool {
+fn State.skips_only_on_resuming(self, id: Str, was: Private<Job>?, new: Private<Job>?) -> Bool {
   earlier = job_in(was) else return true
-  later = job_in(now) else return true
+  later = job_in(new) else return true
   if later.runs.size > earlier.runs.size or later.reached == earlier.reached { return true }
 
   layer = later.reached.layer
@@ -135,17 +138,17 @@ fn State.charges_new_path(
   self,
   id: Str,
   was: Private<Job>?,
-  now: Private<Job>?,
-  moment: Moment,
+  new: Private<Job>?,
+  now: Moment,
 ) -> Bool {
   earlier = job_in(was) else return true
-  later = job_in(now) else return true
+  later = job_in(new) else return true
   run = later.runs.get(earlier.runs.size) else return true
   matches = @plans.read(id, stored => {
     plan_in(stored) is some(plan) and is_metered(run, plan.meter, earlier.reached, later.reached)
   })
 
-  matches == true and run.ended_at == moment
+  matches == true and run.ended_at == now
 }
 
 fn is_metered(run: Run, job_meter: Meter, from: Position, to: Position) -> Bool {
@@ -159,11 +162,11 @@ fn is_metered(run: Run, job_meter: Meter, from: Position, to: Position) -> Bool 
 
 fn is_forgiven_by_right(
   was: Private<Job>?,
-  now: Private<Job>?,
+  new: Private<Job>?,
   by_steward: Bool,
   user_id: Str,
 ) -> Bool {
-  later = job_in(now) else return true
+  later = job_in(new) else return true
   earlier = job_in(was) else return later.runs.all(run => run.forgiven_by is none)
   forgives_only_as(earlier.runs, later.runs, by_steward, user_id)
 }
@@ -211,8 +214,8 @@ fn added_charges(before: State, after: State, member: Str, month: time.YearMonth
 // checked only once, since shutting a member out may change 200 jobs that share it.
 fn totals_follow_jobs(before: State, after: State) -> Bool {
   var months_by_member = Map<Text, Set<time.YearMonth>>()
-  _ = after.jobs.all_changes(before.jobs, (_, _, now) => {
-    if now is some(row) and job_in(row) is some(job) {
+  _ = after.jobs.all_changes(before.jobs, (_, _, new) => {
+    if new is some(row) and job_in(row) is some(job) {
       months_by_member.get_or_insert(row.owner, Set())
         .extend(job.runs.map(run => month_of(run.ended_at)))
     }

@@ -97,19 +97,19 @@ pub State is saved_state.Stored {
     allowances_rule = tx.keeps_rule("only a steward changes an allowance", allowances_by_steward)
     proved require allowances_rule
 
-    plans_are_fixed = plans.all_changes(before.plans, (id, _, now) => {
-      if now is none { not after.has_open_job(id) } else { not before.jobs.has(id) }
+    plans_are_fixed = plans.all_changes(before.plans, (id, _, new) => {
+      if new is none { not after.has_open_job(id) } else { not before.jobs.has(id) }
     })
 
     plans_rule = tx.keeps_rule("an open job's plan never changes", plans_are_fixed)
     proved require plans_rule
 
-    quotes_are_fixed = jobs.all_changes(before.jobs, (_, was, now) => keeps_quote(was, now))
+    quotes_are_fixed = jobs.all_changes(before.jobs, (_, was, new) => keeps_quote(was, new))
     quotes_rule = tx.keeps_rule("a job keeps its member and its quote", quotes_are_fixed)
     proved require quotes_rule
 
-    ordered_by_member = jobs.all_changes(before.jobs, (_, was, now) => {
-      now?.owner == tx.user_id or not (becomes(was, now, :quoted) or becomes(was, now, :accepted))
+    ordered_by_member = jobs.all_changes(before.jobs, (_, was, new) => {
+      new?.owner == tx.user_id or not (becomes(was, new, :quoted) or becomes(was, new, :accepted))
     })
 
     order_rule = tx.keeps_rule("only its member orders a job", ordered_by_member)
@@ -118,32 +118,32 @@ pub State is saved_state.Stored {
     is_by_machine = access.is_machine(tx.user_id)
     started_by_machine = jobs.all_changes(
       before.jobs,
-      (_, was, now) => is_by_machine or not becomes(was, now, :running),
+      (_, was, new) => is_by_machine or not becomes(was, new, :running),
     )
     start_rule = tx.keeps_rule("only the machine starts a job", started_by_machine)
     proved require start_rule
 
-    canceled_by_right = jobs.all_changes(before.jobs, (_, was, now) => {
-      by_steward or now?.owner == tx.user_id or not becomes(was, now, :canceled)
+    canceled_by_right = jobs.all_changes(before.jobs, (_, was, new) => {
+      by_steward or new?.owner == tx.user_id or not becomes(was, new, :canceled)
     })
 
     cancel_rule = tx.keeps_rule("only its member or a steward cancels a job", canceled_by_right)
     proved require cancel_rule
 
-    in_order = jobs.all_changes(before.jobs, (_, was, now) => takes_one_step(was, now))
+    in_order = jobs.all_changes(before.jobs, (_, was, new) => takes_one_step(was, new))
     status_rule = tx.keeps_rule("a job is accepted, started and charged in that order", in_order)
     proved require status_rule
 
-    dated_now = jobs.all_changes(before.jobs, (_, was, now) => {
-      was is not none or job_in(now)?.quoted_at == tx.now
+    dated_now = jobs.all_changes(before.jobs, (_, was, new) => {
+      was is not none or job_in(new)?.quoted_at == tx.now
     })
 
     date_rule = tx.keeps_rule("a quote is dated when it's made", dated_now)
     proved require date_rule
 
-    accepted_in_time = jobs.all_changes(before.jobs, (_, was, now) => {
+    accepted_in_time = jobs.all_changes(before.jobs, (_, was, new) => {
       not (job_in(was)?.status == :quoted
-        and becomes(was, now, :accepted)
+        and becomes(was, new, :accepted)
         and is_time_up(was, tx.now))
     })
 
@@ -151,30 +151,30 @@ pub State is saved_state.Stored {
       tx.keeps_rule("a quote is accepted only before its time is up", accepted_in_time)
     proved require deadline_rule
 
-    expired_when_due = jobs.all_changes(before.jobs, (_, was, now) => {
-      is_time_up(was, tx.now) or not becomes(was, now, :expired)
+    expired_when_due = jobs.all_changes(before.jobs, (_, was, new) => {
+      is_time_up(was, tx.now) or not becomes(was, new, :expired)
     })
 
     expiry_rule = tx.keeps_rule("a quote expires only once its time is up", expired_when_due)
     proved require expiry_rule
 
-    runs_are_untouched = jobs.all_changes(before.jobs, (_, was, now) => {
-      not (becomes(was, now, :expired) or becomes(was, now, :canceled)) or has_same_runs(was, now)
+    runs_are_untouched = jobs.all_changes(before.jobs, (_, was, new) => {
+      not (becomes(was, new, :expired) or becomes(was, new, :canceled)) or has_same_runs(was, new)
     })
 
     closing_rule =
       tx.keeps_rule("expiring or canceling a job changes none of its runs", runs_are_untouched)
     proved require closing_rule
 
-    quoted_from_plan = jobs.all_changes(before.jobs, (id, was, now) => {
-      was is not none or after.is_quoted_from_plan(id, now)
+    quoted_from_plan = jobs.all_changes(before.jobs, (id, was, new) => {
+      was is not none or after.is_quoted_from_plan(id, new)
     })
 
     drawing_rule = tx.keeps_rule("a job has its drawing's power and quote", quoted_from_plan)
     proved require drawing_rule
 
-    within_limit = jobs.all_changes(before.jobs, (_, was, now) => {
-      after.allows_power(now) or not goes_ahead(was, now)
+    within_limit = jobs.all_changes(before.jobs, (_, was, new) => {
+      after.allows_power(new) or not goes_ahead(was, new)
     })
 
     power_rule =
@@ -183,53 +183,53 @@ pub State is saved_state.Stored {
 
     may_report = by_steward or is_by_machine
     reported_by_staff =
-      jobs.all_changes(before.jobs, (_, was, now) => may_report or run_count(was) == run_count(now))
+      jobs.all_changes(before.jobs, (_, was, new) => may_report or run_count(was) == run_count(new))
     report_rule = tx.keeps_rule("only the machine or a steward ends a run", reported_by_staff)
     proved require report_rule
 
     reporter_is_named =
-      jobs.all_changes(before.jobs, (_, was, now) => names_its_reporter(was, now, tx.user_id))
+      jobs.all_changes(before.jobs, (_, was, new) => names_its_reporter(was, new, tx.user_id))
     reporter_rule = tx.keeps_rule("a run names who reported it", reporter_is_named)
     proved require reporter_rule
 
-    past_is_fixed = jobs.all_changes(before.jobs, (_, was, now) => keeps_its_past(was, now))
+    past_is_fixed = jobs.all_changes(before.jobs, (_, was, new) => keeps_its_past(was, new))
     past_rule = tx.keeps_rule("a job keeps its runs, and never goes back", past_is_fixed)
     proved require past_rule
 
-    skips_on_resuming = jobs.all_changes(before.jobs, (id, was, now) => {
-      before.skips_only_on_resuming(id, was, now)
+    skips_on_resuming = jobs.all_changes(before.jobs, (id, was, new) => {
+      before.skips_only_on_resuming(id, was, new)
     })
 
     skip_rule = tx.keeps_rule("a job skips only as it resumes, to a later layer", skips_on_resuming)
     proved require skip_rule
 
-    charged_by_meter = jobs.all_changes(before.jobs, (id, was, now) => {
-      before.charges_new_path(id, was, now, tx.now)
+    charged_by_meter = jobs.all_changes(before.jobs, (id, was, new) => {
+      before.charges_new_path(id, was, new, tx.now)
     })
 
     charge_rule = tx.keeps_rule("a run is charged for just its new path", charged_by_meter)
     proved require charge_rule
 
-    forgiven_by_steward = jobs.all_changes(before.jobs, (_, was, now) => {
-      is_forgiven_by_right(was, now, by_steward, tx.user_id)
+    forgiven_by_steward = jobs.all_changes(before.jobs, (_, was, new) => {
+      is_forgiven_by_right(was, new, by_steward, tx.user_id)
     })
 
     forgiveness_rule =
       tx.keeps_rule("only a steward forgives a run, once and for good", forgiven_by_steward)
     proved require forgiveness_rule
 
-    hold_fits = jobs.all_changes(before.jobs, (_, was, now) => {
-      more_ms = held_by(now) - held_by(was)
-      more_ms <= 0 or (now is some(row) and before.has_room_for(row.owner, more_ms, tx.now))
+    hold_fits = jobs.all_changes(before.jobs, (_, was, new) => {
+      more_ms = held_by(new) - held_by(was)
+      more_ms <= 0 or (new is some(row) and before.has_room_for(row.owner, more_ms, tx.now))
     })
 
     hold_rule = tx.keeps_rule("time is held only if it fits the allowance", hold_fits)
     proved require hold_rule
 
     // The next two are only checked, since a proof doesn't know what an index's totals add up.
-    holds_fit = jobs.all_changes(before.jobs, (_, was, now) => {
-      held_by(now) <= held_by(was)
-        or (now is some(row) and after.has_room_for(row.owner, 0, tx.now))
+    holds_fit = jobs.all_changes(before.jobs, (_, was, new) => {
+      held_by(new) <= held_by(was)
+        or (new is some(row) and after.has_room_for(row.owner, 0, tx.now))
     })
 
     tx.guard_rule("a change's holds fit the allowance together", holds_fit)
@@ -237,9 +237,9 @@ pub State is saved_state.Stored {
     tx.guard_rule("a member's totals add up their jobs", totals_follow_jobs(before, after))
 
     // So is this, since it rests on the library's sign-in.
-    member_is_let_in = jobs.all_changes(before.jobs, (_, was, now) => {
-      not (goes_ahead(was, now)
-        and now is some(row)
+    member_is_let_in = jobs.all_changes(before.jobs, (_, was, new) => {
+      not (goes_ahead(was, new)
+        and new is some(row)
         and tx.members.get(row.owner)?.disabled == true)
     })
 

@@ -49,10 +49,10 @@ pub spec fn only_cancels(before: State, after: State) -> Bool {
   }
 }
 
-spec fn is_cancellation(was: Private<Job>?, now: Private<Job>?) -> Bool {
-  was?.owner == now?.owner
+spec fn is_cancellation(was: Private<Job>?, new: Private<Job>?) -> Bool {
+  was?.owner == new?.owner
     and job_in(was) is some(earlier)
-    and job_in(now) is some(later)
+    and job_in(new) is some(later)
     and earlier.status is :quoted | :accepted | :stopped
     and later.status is :canceled
     and later.differs_only_in_status(earlier)
