@@ -1,6 +1,7 @@
 // These tests break each rule in `State.rules` on purpose. The routes never do, so nothing else
 // would notice if a rule were weakened or removed. The exception is the rule on a member's totals,
-// which only a slip in `JobIndexes` can break.
+// which only a slip in `JobIndexes` can break. The helpers come first, and then the tests, in the
+// order of state_rules.stet.
 
 import error
 import server/members
@@ -28,52 +29,20 @@ fn is_allowed(before: State, user_id: Str, make_edit: fn(edit State)) -> Bool {
   broken_rule(before, user_id, make_edit) is none
 }
 
-fn workshop() -> State {
-  var state = State {}
-  state.materials.put("plywood", Material { max_power: 80 })
-  state.allowances.put("ann", Allowance { monthly_minutes: 1 })
-  state
-}
-
-test "only a steward changes a material" {
-  raised = Material { max_power: 100 }
-  expect is_allowed(workshop(), "sam", state => state.materials.put("plywood", raised))
-  expect not is_allowed(workshop(), "ann", state => state.materials.put("plywood", raised))
-  expect not is_allowed(workshop(), "ann", state => state.materials.remove("plywood"))
-}
-
-test "only a steward changes the settings" {
-  expect is_allowed(workshop(), "sam", state => state.settings.wear_above_power = 99)
-  expect not is_allowed(workshop(), "ann", state => state.settings.wear_above_power = 99)
-}
-
-test "only a steward changes an allowance" {
-  more = Allowance { monthly_minutes: 600 }
-  expect is_allowed(workshop(), "sam", state => state.allowances.put("ann", more))
-  expect not is_allowed(workshop(), "ann", state => state.allowances.put("ann", more))
-}
+// Changes that the tests make.
 
 fn plan_at(power: Power) -> Plan {
   layer = Layer { speed: 10.0, power, passes: 2, segments: [line(0.0, 0.0, 100.0, 0.0)] }
   Plan { layers: [layer], meter: pricing.meter_for(Settings {}, [layer]) }
 }
 
+fn stop_at(along_mm: meter.Along) -> Stop {
+  Stop { at: meter.Position { ..meter.beginning, along_mm } }
+}
+
 fn State.submit(edit self, id: Str, member: Str, power: Power) {
   @jobs.put(id, Private(member, Job("strip", "plywood", plan_at(power), Moment.epoch())))
   @plans.put(id, Private(member, plan_at(power)))
-}
-
-test "a job is within its material's power limit" {
-  expect is_allowed(workshop(), "ann", state => state.submit("a", "ann", 80))
-  expect not is_allowed(workshop(), "ann", state => state.submit("a", "ann", 81))
-  expect not is_allowed(State {}, "ann", state => state.submit("a", "ann", 1))
-}
-
-// Ann has the quotes "a" and "b". Each is for just over half of her allowance.
-fn with_quotes() -> State {
-  var state = workshop()
-  for id in ["a", "b"] { state.submit(id, "ann", 80) }
-  state
 }
 
 // Changes a job with none of a route's checks.
@@ -85,103 +54,7 @@ fn State.force(edit self, id: Str, change: fn(edit Job) fails error.Error) {
 
 fn State.accept(edit self, id: Str) { @force(id, job => job.accept(Int.max_value())) }
 
-test "an open job's plan never changes" {
-  before = with_quotes()
-  expect is_allowed(before, "ann", state => state.force("a", job => job.cancel()))
-  expect not is_allowed(before, "ann", state => state.plans.put("a", Private("ann", plan_at(51))))
-  expect not is_allowed(before, "ann", state => state.plans.remove("a"))
-}
-
-test "a job is saved with the drawing that its power and quote came from" {
-  rule = "a job has its drawing's power and quote"
-  quoted = plan_at(50)
-  (member, plan) = each(
-    ("ann", Plan { ..quoted, layers: plan_at(51).layers }),
-    ("ann", Plan { ..quoted, layers: plan_at(49).layers }),
-    ("ann", Plan { ..quoted, layers: quoted.layers + plan_at(100).layers }),
-    ("ann", Plan { ..quoted, meter: plan_at(80).meter }),
-    ("bo", quoted),
-  )
-
-  expect rule == broken_rule(workshop(), "ann", state => {
-    state.submit("a", "ann", 50)
-    state.plans.put("a", Private(member, plan))
-  })
-
-  job = Private("ann", Job("strip", "plywood", quoted, Moment.epoch()))
-  expect broken_rule(workshop(), "ann", state => state.jobs.put("a", job)) == rule
-}
-
-test "a job keeps its member and its quote" {
-  (member, power) = each(("bo", 80), ("ann", 70))
-  other = Private(member, Job("strip", "plywood", plan_at(power), Moment.epoch()))
-  expect not is_allowed(with_quotes(), "ann", state => state.jobs.put("a", other))
-  expect not is_allowed(with_quotes(), "ann", state => state.jobs.remove("a"))
-}
-
-test "a job's material, power and quote are each fixed" {
-  (quoted, cooler) = (plan_at(80), plan_at(70))
-  (material, plan) = each(
-    ("felt", quoted),
-    ("plywood", Plan { ..quoted, layers: cooler.layers }),
-    ("plywood", Plan { ..quoted, meter: cooler.meter }),
-  )
-
-  other = Private("ann", Job("strip", material, plan, Moment.epoch()))
-  expect broken_rule(with_quotes(), "ann", state => state.jobs.put("a", other))
-    == "a job keeps its member and its quote"
-}
-
-test "only its member orders a job" {
-  expect is_allowed(with_quotes(), "ann", state => state.accept("a"))
-  expect not is_allowed(with_quotes(), each("bo", "sam"), state => state.accept("a"))
-  expect not is_allowed(workshop(), "bo", state => state.submit("a", "ann", 50))
-}
-
-test "a quote isn't accepted once its limit has been lowered" {
-  var before = with_quotes()
-  before.materials.put("plywood", Material { max_power: 79 })
-  expect not is_allowed(before, "ann", state => state.accept("a"))
-}
-
-test "a quote is dated when it's made, and keeps that date" {
-  postdated = Private("ann", Job("strip", "plywood", plan_at(80), Moment.epoch() + 1ms))
-  expect "a quote is dated when it's made" == broken_rule(workshop(), "ann", state => {
-    state.submit("a", "ann", 80)
-    state.jobs.put("a", postdated)
-  })
-
-  expect broken_rule(with_quotes(), "ann", state => state.jobs.put("a", postdated))
-    == "a job keeps its member and its quote"
-}
-
-test "a quote is accepted only before its time is up" {
-  expect broken_rule(with_quotes(), "ann", state => state.accept("a"), age: 168h - 1ms) is none
-  expect broken_rule(with_quotes(), "ann", state => state.accept("a"), age: each(168h, 1_000_000h))
-    == "a quote is accepted only before its time is up"
-}
-
-test "time is held only if it fits the allowance" {
-  var before = with_quotes()
-  before.accept("a")
-  expect broken_rule(before, "ann", state => state.accept("b"))
-    == "time is held only if it fits the allowance"
-}
-
-test "two quotes that fit one at a time aren't accepted in one change" {
-  expect "a change's holds fit the allowance together"
-    == broken_rule(with_quotes(), "ann", state => {
-      for id in ["a", "b"] { state.accept(id) }
-    })
-}
-
-test "a job isn't started once its limit has been lowered" {
-  var before = with_quotes()
-  before.accept("a")
-  expect is_allowed(before, "key:1", state => state.force("a", job => job.start()))
-  before.materials.put("plywood", Material { max_power: 79 })
-  expect not is_allowed(before, "key:1", state => state.force("a", job => job.start()))
-}
+fn State.expire(edit self, id: Str) { @force(id, job => job.expire(Moment.epoch() + 168h)) }
 
 fn State.start(edit self, id: Str) { @force(id, job => job.start()) }
 
@@ -190,8 +63,38 @@ fn State.end_run(edit self, id: Str, report: Report, reporter: Reporter = :machi
   @force(id, job => job.end_run(plan.meter, report, reporter, Moment.epoch()))
 }
 
-fn stop_at(along_mm: meter.Along) -> Stop {
-  Stop { at: meter.Position { ..meter.beginning, along_mm } }
+fn State.resume(edit self, id: Str) { @force(id, job => job.resume()) }
+
+fn State.skip_to(edit self, id: Str, layer: Size) { @force(id, job => job.skip_to(layer, 100)) }
+
+fn State.resume_from(edit self, id: Str, layer: Size) {
+  @resume(id)
+  @skip_to(id, layer)
+}
+
+// Puts in the job "a" from another history, which is how to make a change that Job's methods don't.
+fn State.take_job_from(edit self, other: State) {
+  @jobs.put("a", other.jobs.get("a") else panic("the test made that job"))
+}
+
+fn State.give_job_to(edit self, member: Str) {
+  @jobs.put("a", Private(member, job_in(@jobs.get("a")) else panic("the test made that job")))
+}
+
+// States that they start from.
+
+fn workshop() -> State {
+  var state = State {}
+  state.materials.put("plywood", Material { max_power: 80 })
+  state.allowances.put("ann", Allowance { monthly_minutes: 1 })
+  state
+}
+
+// Ann has the quotes "a" and "b". Each is for just over half of her allowance.
+fn with_quotes() -> State {
+  var state = workshop()
+  for id in ["a", "b"] { state.submit(id, "ann", 80) }
+  state
 }
 
 fn with_a_running() -> State {
@@ -207,42 +110,20 @@ fn with_a_ended(report: Report) -> State {
   state
 }
 
-// Puts in the job "a" from another history, which is how to make a change that Job's methods don't.
-fn State.take_job_from(edit self, other: State) {
-  @jobs.put("a", other.jobs.get("a") else panic("the test made that job"))
+// Ann's job "a" has two layers, and has stopped in the first.
+fn with_layers_stopped() -> State {
+  layers = List.filled(2, plan_at(50).layers[0])
+  plan = Plan { layers, meter: pricing.meter_for(Settings {}, layers) }
+  var state = workshop()
+  state.jobs.put("a", Private("ann", Job("strips", "plywood", plan, Moment.epoch())))
+  state.plans.put("a", Private("ann", plan))
+  state.accept("a")
+  state.start("a")
+  state.force("a", job => job.end_run(plan.meter, :stopped(stop_at(40)), :machine, Moment.epoch()))
+  state
 }
 
-test "only the machine starts a job" {
-  var before = with_quotes()
-  before.accept("a")
-  expect is_allowed(before, "key:1", state => state.start("a"))
-  expect not is_allowed(before, each("ann", "sam"), state => state.start("a"))
-}
-
-test "no job goes ahead while its member is shut out" {
-  var before = with_quotes(), after = with_a_running()
-  before.accept("a")
-  var tx = saved_state.fake_tx("key:1", Moment.epoch())
-  member = members.add_account(edit tx, "ann", members.no_password(), database).id
-  before.give_job_to(member)
-  after.give_job_to(member)
-  saved_state.run_rules(before, after, edit tx)
-  expect tx.broken_rule is none
-
-  members.disable(edit tx, member, members.allowed_by_app(), database)
-  saved_state.run_rules(before, after, edit tx)
-  expect tx.broken_rule.map(rule => "{rule.text()}")
-    == "no job goes ahead while its member is shut out"
-}
-
-fn State.give_job_to(edit self, member: Str) {
-  @jobs.put("a", Private(member, job_in(@jobs.get("a")) else panic("the test made that job")))
-}
-
-test "only its member or a steward cancels a job" {
-  (user_id, may) = each(("ann", true), ("sam", true), ("bo", false), ("key:1", false))
-  expect is_allowed(with_quotes(), user_id, state => state.force("a", job => job.cancel())) == may
-}
+// The rules on steps.
 
 test "a job isn't started or charged unless its member has accepted it" {
   rule = "a job is accepted, started and charged in that order"
@@ -257,14 +138,6 @@ test "a running job isn't canceled or queued again without a run to charge" {
   if each(true, false) { other.force("a", job => job.cancel()) }
   expect broken_rule(with_a_running(), "ann", state => state.take_job_from(other))
     == "a job is accepted, started and charged in that order"
-}
-
-fn State.expire(edit self, id: Str) { @force(id, job => job.expire(Moment.epoch() + 168h)) }
-
-test "a quote expires only once its time is up" {
-  expect broken_rule(with_quotes(), "ann", state => state.expire("a"), age: 168h) is none
-  expect broken_rule(with_quotes(), "ann", state => state.expire("a"), age: 168h - 1ms)
-    == "a quote expires only once its time is up"
 }
 
 test "a job that has been accepted never expires" {
@@ -290,6 +163,135 @@ test "an ended run stays as it was" {
   before = with_a_ended(:stopped(stop_at(40)))
   expect broken_rule(before, "sam", state => state.take_job_from(other))
     == "a job keeps its runs, and never goes back"
+}
+
+test "a job doesn't go back to what it skipped" {
+  var skipped = with_layers_stopped(), resumed = with_layers_stopped()
+  skipped.resume_from("a", 1)
+  resumed.resume("a")
+  expect broken_rule(skipped, "ann", state => state.take_job_from(resumed))
+    == "a job keeps its runs, and never goes back"
+}
+
+test "a job skips only as its member resumes it, and to a layer that it has" {
+  rule = "a job skips only as it resumes, to a later layer"
+  var before = with_layers_stopped()
+  expect is_allowed(before, "ann", state => state.resume_from("a", 1))
+  expect not is_allowed(before, each("bo", "sam", "key:1"), state => state.resume_from("a", 1))
+  expect broken_rule(before, "ann", state => state.resume_from("a", 2)) == rule
+
+  expect broken_rule(before, "ann", state => state.skip_to("a", 1)) == rule
+  before.resume("a")
+  expect broken_rule(before, "ann", state => state.skip_to("a", 1)) == rule
+  before.start("a")
+  expect broken_rule(before, "ann", state => state.skip_to("a", 1)) == rule
+}
+
+// The rules on drawings.
+
+test "an open job's plan never changes" {
+  before = with_quotes()
+  expect is_allowed(before, "ann", state => state.force("a", job => job.cancel()))
+  expect not is_allowed(before, "ann", state => state.plans.put("a", Private("ann", plan_at(51))))
+  expect not is_allowed(before, "ann", state => state.plans.remove("a"))
+}
+
+test "a job keeps its member and its quote" {
+  (member, power) = each(("bo", 80), ("ann", 70))
+  other = Private(member, Job("strip", "plywood", plan_at(power), Moment.epoch()))
+  expect not is_allowed(with_quotes(), "ann", state => state.jobs.put("a", other))
+  expect not is_allowed(with_quotes(), "ann", state => state.jobs.remove("a"))
+}
+
+test "a job's material, power and quote are each fixed" {
+  (quoted, cooler) = (plan_at(80), plan_at(70))
+  (material, plan) = each(
+    ("felt", quoted),
+    ("plywood", Plan { ..quoted, layers: cooler.layers }),
+    ("plywood", Plan { ..quoted, meter: cooler.meter }),
+  )
+
+  other = Private("ann", Job("strip", material, plan, Moment.epoch()))
+  expect broken_rule(with_quotes(), "ann", state => state.jobs.put("a", other))
+    == "a job keeps its member and its quote"
+}
+
+test "a job is saved with the drawing that its power and quote came from" {
+  rule = "a job has its drawing's power and quote"
+  quoted = plan_at(50)
+  (member, plan) = each(
+    ("ann", Plan { ..quoted, layers: plan_at(51).layers }),
+    ("ann", Plan { ..quoted, layers: plan_at(49).layers }),
+    ("ann", Plan { ..quoted, layers: quoted.layers + plan_at(100).layers }),
+    ("ann", Plan { ..quoted, meter: plan_at(80).meter }),
+    ("bo", quoted),
+  )
+
+  expect rule == broken_rule(workshop(), "ann", state => {
+    state.submit("a", "ann", 50)
+    state.plans.put("a", Private(member, plan))
+  })
+
+  job = Private("ann", Job("strip", "plywood", quoted, Moment.epoch()))
+  expect broken_rule(workshop(), "ann", state => state.jobs.put("a", job)) == rule
+}
+
+test "a job is within its material's power limit" {
+  expect is_allowed(workshop(), "ann", state => state.submit("a", "ann", 80))
+  expect not is_allowed(workshop(), "ann", state => state.submit("a", "ann", 81))
+  expect not is_allowed(State {}, "ann", state => state.submit("a", "ann", 1))
+}
+
+test "a quote isn't accepted once its limit has been lowered" {
+  var before = with_quotes()
+  before.materials.put("plywood", Material { max_power: 79 })
+  expect not is_allowed(before, "ann", state => state.accept("a"))
+}
+
+test "a job isn't started once its limit has been lowered" {
+  var before = with_quotes()
+  before.accept("a")
+  expect is_allowed(before, "key:1", state => state.force("a", job => job.start()))
+  before.materials.put("plywood", Material { max_power: 79 })
+  expect not is_allowed(before, "key:1", state => state.force("a", job => job.start()))
+}
+
+// The rules on who may act.
+
+test "only a steward changes the settings" {
+  expect is_allowed(workshop(), "sam", state => state.settings.wear_above_power = 99)
+  expect not is_allowed(workshop(), "ann", state => state.settings.wear_above_power = 99)
+}
+
+test "only a steward changes a material" {
+  raised = Material { max_power: 100 }
+  expect is_allowed(workshop(), "sam", state => state.materials.put("plywood", raised))
+  expect not is_allowed(workshop(), "ann", state => state.materials.put("plywood", raised))
+  expect not is_allowed(workshop(), "ann", state => state.materials.remove("plywood"))
+}
+
+test "only a steward changes an allowance" {
+  more = Allowance { monthly_minutes: 600 }
+  expect is_allowed(workshop(), "sam", state => state.allowances.put("ann", more))
+  expect not is_allowed(workshop(), "ann", state => state.allowances.put("ann", more))
+}
+
+test "only its member orders a job" {
+  expect is_allowed(with_quotes(), "ann", state => state.accept("a"))
+  expect not is_allowed(with_quotes(), each("bo", "sam"), state => state.accept("a"))
+  expect not is_allowed(workshop(), "bo", state => state.submit("a", "ann", 50))
+}
+
+test "only its member or a steward cancels a job" {
+  (user_id, may) = each(("ann", true), ("sam", true), ("bo", false), ("key:1", false))
+  expect is_allowed(with_quotes(), user_id, state => state.force("a", job => job.cancel())) == may
+}
+
+test "only the machine starts a job" {
+  var before = with_quotes()
+  before.accept("a")
+  expect is_allowed(before, "key:1", state => state.start("a"))
+  expect not is_allowed(before, each("ann", "sam"), state => state.start("a"))
 }
 
 test "only the machine or a steward ends a run, and its charge counts against the allowance" {
@@ -321,64 +323,6 @@ test "a run names who reported it, and that's never changed" {
     == "a job keeps its runs, and never goes back"
 }
 
-test "a run is charged by the job's own meter, at the time that it ends" {
-  rule = "a run is charged for just its new path"
-  report: Report = :stopped(stop_at(40))
-  expect is_allowed(with_a_running(), "key:1", state => state.end_run("a", report))
-
-  // This meter has the same total, but runs through the line twice as fast.
-  own = plan_at(80).meter
-  hasty = Meter { ..own, steps: [meter.Step { ..own.steps[0], length: 50_000 }] }
-  (used, moment) = each((hasty, Moment.epoch()), (own, Moment.epoch() - 1ms))
-  expect rule == broken_rule(with_a_running(), "key:1", state => {
-    state.force("a", job => job.end_run(used, report, :machine, moment))
-  })
-}
-
-// Ann's job "a" has two layers, and has stopped in the first.
-fn with_layers_stopped() -> State {
-  layers = List.filled(2, plan_at(50).layers[0])
-  plan = Plan { layers, meter: pricing.meter_for(Settings {}, layers) }
-  var state = workshop()
-  state.jobs.put("a", Private("ann", Job("strips", "plywood", plan, Moment.epoch())))
-  state.plans.put("a", Private("ann", plan))
-  state.accept("a")
-  state.start("a")
-  state.force("a", job => job.end_run(plan.meter, :stopped(stop_at(40)), :machine, Moment.epoch()))
-  state
-}
-
-fn State.resume(edit self, id: Str) { @force(id, job => job.resume()) }
-
-fn State.skip_to(edit self, id: Str, layer: Size) { @force(id, job => job.skip_to(layer, 100)) }
-
-fn State.resume_from(edit self, id: Str, layer: Size) {
-  @resume(id)
-  @skip_to(id, layer)
-}
-
-test "a job skips only as its member resumes it, and to a layer that it has" {
-  rule = "a job skips only as it resumes, to a later layer"
-  var before = with_layers_stopped()
-  expect is_allowed(before, "ann", state => state.resume_from("a", 1))
-  expect not is_allowed(before, each("bo", "sam", "key:1"), state => state.resume_from("a", 1))
-  expect broken_rule(before, "ann", state => state.resume_from("a", 2)) == rule
-
-  expect broken_rule(before, "ann", state => state.skip_to("a", 1)) == rule
-  before.resume("a")
-  expect broken_rule(before, "ann", state => state.skip_to("a", 1)) == rule
-  before.start("a")
-  expect broken_rule(before, "ann", state => state.skip_to("a", 1)) == rule
-}
-
-test "a job doesn't go back to what it skipped" {
-  var skipped = with_layers_stopped(), resumed = with_layers_stopped()
-  skipped.resume_from("a", 1)
-  resumed.resume("a")
-  expect broken_rule(skipped, "ann", state => state.take_job_from(resumed))
-    == "a job keeps its runs, and never goes back"
-}
-
 test "only a steward forgives a run" {
   before = with_a_ended(:fault(stop_at(0)))
   expect is_allowed(before, "sam", state => state.force("a", job => job.forgive(1, "sam")))
@@ -399,6 +343,79 @@ test "a run is forgiven in the steward's own name, and that's never undone" {
   expect broken_rule(by_kim, "sam", state => state.take_job_from(by_sam)) == rule
   expect broken_rule(by_sam, "sam", state => state.take_job_from(unforgiven)) == rule
 }
+
+test "no job goes ahead while its member is shut out" {
+  var before = with_quotes(), after = with_a_running()
+  before.accept("a")
+  var tx = saved_state.fake_tx("key:1", Moment.epoch())
+  member = members.add_account(edit tx, "ann", members.no_password(), database).id
+  before.give_job_to(member)
+  after.give_job_to(member)
+  saved_state.run_rules(before, after, edit tx)
+  expect tx.broken_rule is none
+
+  members.disable(edit tx, member, members.allowed_by_app(), database)
+  saved_state.run_rules(before, after, edit tx)
+  expect tx.broken_rule.map(rule => "{rule.text()}")
+    == "no job goes ahead while its member is shut out"
+}
+
+// The rules on time.
+
+test "a quote is dated when it's made, and keeps that date" {
+  postdated = Private("ann", Job("strip", "plywood", plan_at(80), Moment.epoch() + 1ms))
+  expect "a quote is dated when it's made" == broken_rule(workshop(), "ann", state => {
+    state.submit("a", "ann", 80)
+    state.jobs.put("a", postdated)
+  })
+
+  expect broken_rule(with_quotes(), "ann", state => state.jobs.put("a", postdated))
+    == "a job keeps its member and its quote"
+}
+
+test "a quote is accepted only before its time is up" {
+  expect broken_rule(with_quotes(), "ann", state => state.accept("a"), age: 168h - 1ms) is none
+  expect broken_rule(with_quotes(), "ann", state => state.accept("a"), age: each(168h, 1_000_000h))
+    == "a quote is accepted only before its time is up"
+}
+
+test "a quote expires only once its time is up" {
+  expect broken_rule(with_quotes(), "ann", state => state.expire("a"), age: 168h) is none
+  expect broken_rule(with_quotes(), "ann", state => state.expire("a"), age: 168h - 1ms)
+    == "a quote expires only once its time is up"
+}
+
+// The rules on charges.
+
+test "a run is charged by the job's own meter, at the time that it ends" {
+  rule = "a run is charged for just its new path"
+  report: Report = :stopped(stop_at(40))
+  expect is_allowed(with_a_running(), "key:1", state => state.end_run("a", report))
+
+  // This meter has the same total, but runs through the line twice as fast.
+  own = plan_at(80).meter
+  hasty = Meter { ..own, steps: [meter.Step { ..own.steps[0], length: 50_000 }] }
+  (used, moment) = each((hasty, Moment.epoch()), (own, Moment.epoch() - 1ms))
+  expect rule == broken_rule(with_a_running(), "key:1", state => {
+    state.force("a", job => job.end_run(used, report, :machine, moment))
+  })
+}
+
+test "time is held only if it fits the allowance" {
+  var before = with_quotes()
+  before.accept("a")
+  expect broken_rule(before, "ann", state => state.accept("b"))
+    == "time is held only if it fits the allowance"
+}
+
+test "two quotes that fit one at a time aren't accepted in one change" {
+  expect "a change's holds fit the allowance together"
+    == broken_rule(with_quotes(), "ann", state => {
+      for id in ["a", "b"] { state.accept(id) }
+    })
+}
+
+// The rules on quotas.
 
 test "a member has at most 200 open jobs" {
   expect is_allowed(workshop(), "ann", state => for i in 0..200 { state.submit("{i}", "ann", 9) })
