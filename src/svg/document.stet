@@ -45,7 +45,7 @@ type Walk {
 type Context {
   look: Look,
   to_machine: Placement,
-  hidden_text: Text? = none,  // the label of the hidden text that it's part of
+  hidden_text: Frozen<Text>? = none,  // the label of the hidden text that it's part of
 }
 
 // What's to be done with the inside of an element that has been visited.
@@ -142,12 +142,15 @@ fn require_hidden(element: Element, take context: Context) -> Context {
 // Text can't be cut, but editors leave empty text behind. So it has to be blank wherever it shows.
 fn visit_text(element: Element, take context: Context) -> Inside {
   if context.look.is_visible { return :must_be_blank(element.label()) }
-  :visit(Context { ..require_hidden(element, context), hidden_text: element.label() })
+  :visit(Context { ..require_hidden(element, context), hidden_text: Frozen.of(element.label()) })
 }
 
 // A group or a link in hidden text may make its characters show again.
 fn visit_group(take context: Context) -> Inside {
-  if context.look.is_visible and context.hidden_text is some(label) { return :must_be_blank(label) }
+  if context.look.is_visible and context.hidden_text is some(label) {
+    return :must_be_blank("{label}")
+  }
+
   :visit(context)
 }
 
